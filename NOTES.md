@@ -1,0 +1,14 @@
+# Notes
+
+## Open questions
+- **Should weights have fractions?** SPEC.md wants penalties that add up exactly, so weights are whole numbers. A user with fractions scales them first.
+- **Which score is meant?** SPEC.md gives no formula. This package uses the usual one for agony: 1 − total penalty / total weight.
+- **Is a "loop" any cycle?** It's taken to be, and an edge from a node to itself counts as one.
+
+## Rules that must always hold
+1. No assignment within the level limit has a lower total penalty than the one I'm given.
+2. Every node gets a level, and no level is outside my limit.
+3. Every edge that fails to climb is listed once, at its weight times one more than the levels it falls, and no other edge is listed.
+4. The listed penalties add up exactly to the total.
+5. With no level limit, a graph without loops has a penalty of zero.
+6. A graph is refused only for a reason that README.md gives, and a large weight never gives a wrong answer.
