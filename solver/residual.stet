@@ -66,3 +66,35 @@ pub inline fn Residual.push(edit self, node: Size, position: Size) -> Int {
   @excess[target] += amount
   amount
 }
+
+// Turns every arc into its twin and every excess into a deficit. Doing it twice changes nothing.
+pub fn Residual.mirror(edit self) {
+  for edit arc in @arcs {
+    arc.room = arc.capacity - arc.room
+    arc.rise = -arc.rise
+  }
+
+  for edit excess in @excess { excess = -excess }
+}
+
+// Lends `work` a network of just the arcs that pass `keep`, and then takes over its flow. An arc
+// and its twin have to be kept or left out together.
+pub fn Residual.with_only(edit self, keep: fn(Size, Arc) -> Bool, work: fn(edit Residual)) {
+  var part = Residual { starts: [0], arcs: [], excess: replace(edit @excess, []) }
+  var old_positions = List<u32>(), new_positions = List.filled(@arcs.size, u32(0))
+  for node in 0..part.node_count() {
+    for position in @starts[node]..@starts[node + 1] {
+      if not keep(node, @arcs[position]) { continue }
+      new_positions[position] = u32(part.arcs.size)
+      old_positions.push(position)
+      part.arcs.push(@arcs[position])
+    }
+
+    part.starts.push(u32(part.arcs.size))
+  }
+
+  for edit arc in part.arcs { arc.twin = new_positions[arc.twin] }
+  work(edit part)
+  for position, arc in part.arcs { @arcs[old_positions[position]].room = arc.room }
+  @excess = take part.excess
+}
