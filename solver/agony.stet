@@ -1,5 +1,7 @@
 // Minimizes agony on a graph whose nodes are numbered, by way of its dual, a circulation problem.
 
+part certificate
+
 import ./circulation
 import ./primal_dual { Solution }
 import ./residual { Link }
@@ -17,8 +19,29 @@ pub const max_total_weight = unbreakable - 1
 // Returns the lowest levels that have the least agony.
 pub fn best_levels(node_count: Size, edges: [Edge], max_levels: Int?) -> List<Int> {
   require (max_levels else 1) >= 1
+  claim result.size == node_count and is_within(result, max_levels)
+  claim every level in result { level >= 0 }
+  claim every other: List<Int> {
+    if other.size == node_count and is_within(other, max_levels) {
+      total(edges, result) <= total(edges, other)
+    }
+  }
 
-  solve(node_count, edges, max_levels).levels
+  // The solver isn't proved, so its answer only leaves here if its flows show that it's the best.
+  Solution { flows, levels } = solve(node_count, edges, max_levels)
+  if levels.size != node_count or not check(edges, flows, levels, max_levels) {
+    panic("the solver's answer failed its check")
+  }
+
+  prove every other: List<Int> {
+    if other.size == node_count and is_within(other, max_levels) {
+      total(edges, levels) <= total(edges, other)
+    }
+  } by {
+    certified_is_best(edges, flows, levels, max_levels, other)
+  }
+
+  levels
 }
 
 // Returns a level for each node, and a flow for each edge.
@@ -42,3 +65,20 @@ fn solve(node_count: Size, edges: [Edge], max_levels: Int?) -> Solution {
   solution.flows.truncate(edges.size)
   solution
 }
+
+pub spec fn is_within(levels: [Int], max_levels: Int?) -> Bool {
+  every level in levels {
+    if max_levels is some(limit) { 0 <= level < limit }
+  }
+}
+
+// How many levels an edge falls. It's negative if the edge climbs.
+pub spec fn fall(edge: Edge, levels: [Int]) -> Int {
+  (levels.get(edge.from) else 0) - (levels.get(edge.to) else 0)
+}
+
+pub spec fn penalty(edge: Edge, levels: [Int]) -> Int {
+  if fall(edge, levels) < 0 { 0 } else { edge.weight * (fall(edge, levels) + 1) }
+}
+
+pub spec fn total(edges: [Edge], levels: [Int]) -> Int { edges.sum(edge => penalty(edge, levels)) }
