@@ -6,6 +6,8 @@
 
 pub module
 
+part proofs/naming
+
 import ./solver/agony
 
 // The most edges that `rank` takes. The solver numbers its own edges with 32 bits.
@@ -54,17 +56,46 @@ pub fn rank<Node: Key + Copy + Owned>(
   edges: [Edge<Node>],
   max_levels: Int? = none,
 ) -> Hierarchy<Node> fails Problem {
+  claim succeeds == is_rankable(edges, max_levels)
+  claim if succeeds { is_assignment(edges, result.levels, max_levels) }
+  claim if succeeds {
+    result.total_penalty == total_penalty_of(edges, result.levels)
+  }
+
+  claim if succeeds {
+    every other: Map<Node, Int> {
+      if is_assignment(edges, other, max_levels) {
+        result.total_penalty <= total_penalty_of(edges, other)
+      }
+    }
+  }
+
+  claim if succeeds { lists_offenders(edges, result.levels, result.offenders) }
+  claim if succeeds {
+    result.offenders.sum(offender => offender.penalty) == result.total_penalty
+  }
+
+  claim if succeeds { result.total_weight == edges.sum(edge => edge.weight) }
+  claim if succeeds { 0 <= result.total_penalty <= result.total_weight }
+
   if max_levels is some(limit) and limit < 1 { fail :limit_below_one }
   if edges.size > max_edges { fail :too_many_edges }
   total_weight = add_weights(edges)
 
   (nodes, numbered) = number_nodes(edges)
   best = agony.best_levels(nodes.size, numbered, max_levels)
-  var levels = nodes
-  for number, level in best { levels.value_at(number) = level }
-
+  levels = with_levels(nodes, best)
   offenders = find_offenders(numbered, best)
   total_penalty = offenders.sum(offender => offender.penalty)
+
+  proof totals_match(edges, levels, numbered, levels, best)
+  proof one_level_costs_the_weight(edges, levels, numbered, best, max_levels)
+  prove every other: Map<Node, Int> {
+    if is_assignment(edges, other, max_levels) { total_penalty <= total_penalty_of(edges, other) }
+  } by {
+    beats_by_name(edges, levels, numbered, best, max_levels, other)
+  }
+
   Hierarchy { levels, offenders, total_penalty, total_weight }
 }
 
@@ -75,8 +106,14 @@ pub fn Hierarchy.score(self) -> F64 {
 }
 
 fn add_weights<Node: Owned>(edges: [Edge<Node>]) -> Int fails Problem {
+  claim succeeds == has_fit_weights(edges)
+  claim if succeeds { result == edges.sum(edge => edge.weight) }
+
   var total = 0
   for index, edge in edges {
+    invariant total == edges[..index].sum(each => each.weight) and 0 <= total <= max_total_weight
+    invariant every done in 0..index { edges[done].weight >= 0 }
+
     if edge.weight < 0 { fail :negative_weight(index) }
     if edge.weight > max_total_weight - total { fail :too_heavy }
     total += edge.weight
@@ -89,8 +126,12 @@ fn add_weights<Node: Owned>(edges: [Edge<Node>]) -> Int fails Problem {
 fn number_nodes<Node: Key + Copy + Owned>(
   edges: [Edge<Node>],
 ) -> (Map<Node, Int>, List<agony.Edge>) {
+  claim is_numbering(edges, result.0, result.1)
+
   var nodes = Map<Node, Int>(), numbered = List<agony.Edge>()
-  for edge in edges {
+  for index, edge in edges {
+    invariant is_numbering(edges[..index], nodes, numbered)
+
     from = nodes.position_or_insert(edge.from, 0)
     to = nodes.position_or_insert(edge.to, 0)
     numbered.push(agony.Edge { from, to, weight: edge.weight })
@@ -99,9 +140,33 @@ fn number_nodes<Node: Key + Copy + Owned>(
   (nodes, numbered)
 }
 
+fn with_levels<Node: Key + Owned>(take nodes: Map<Node, Int>, levels: [Int]) -> Map<Node, Int> {
+  require levels.size == nodes.size
+  claim every node: Node { result.position(node) == (old nodes).position(node) }
+  claim result.size == levels.size
+    and every number, level in levels { result.value_at(number) == level }
+
+  var named = nodes
+  for number, level in levels {
+    invariant named.size == levels.size
+    invariant every node: Node { named.position(node) == (old nodes).position(node) }
+    invariant every done in 0..number { named.value_at(done) == levels[done] }
+
+    named.value_at(number) = level
+  }
+
+  named
+}
+
 fn find_offenders(edges: [agony.Edge], levels: [Int]) -> List<Offender> {
+  claim lists_numbered_offenders(edges, edges.size, levels, result)
+  claim result.sum(offender => offender.penalty) == agony.total(edges, levels)
+
   var offenders = List<Offender>()
   for index, edge in edges {
+    invariant lists_numbered_offenders(edges, index, levels, offenders)
+    invariant offenders.sum(offender => offender.penalty) == agony.total(edges[..index], levels)
+
     fall = levels[edge.from] - levels[edge.to]
     if fall >= 0 {
       offenders.push(Offender { index, fall, penalty: edge.weight * (fall + 1) })
@@ -109,4 +174,60 @@ fn find_offenders(edges: [agony.Edge], levels: [Int]) -> List<Offender> {
   }
 
   offenders
+}
+
+// The claims on `rank` are written in terms of these definitions.
+
+pub spec fn is_rankable<Node: Owned>(edges: [Edge<Node>], max_levels: Int?) -> Bool {
+  (max_levels else 1) >= 1 and edges.size <= max_edges and has_fit_weights(edges)
+}
+
+pub spec fn has_fit_weights<Node: Owned>(edges: [Edge<Node>]) -> Bool {
+  (every edge in edges { edge.weight >= 0 }) and edges.sum(edge => edge.weight) <= max_total_weight
+}
+
+// Both ends of every edge have a level, and every level is within the limit.
+pub spec fn is_assignment<Node: Key + Owned>(
+  edges: [Edge<Node>],
+  levels: Map<Node, Int>,
+  max_levels: Int?,
+) -> Bool {
+  (every edge in edges { levels.has(edge.from) and levels.has(edge.to) })
+    and every _, level in levels {
+      level >= 0 and if max_levels is some(limit) { level < limit } else { true }
+    }
+}
+
+// How many levels an edge falls. It's negative if the edge climbs.
+pub spec fn fall_of<Node: Key + Owned>(edge: Edge<Node>, levels: Map<Node, Int>) -> Int {
+  (levels.get(edge.from) else 0) - (levels.get(edge.to) else 0)
+}
+
+pub spec fn penalty_of<Node: Key + Owned>(edge: Edge<Node>, levels: Map<Node, Int>) -> Int {
+  if fall_of(edge, levels) < 0 { 0 } else { edge.weight * (fall_of(edge, levels) + 1) }
+}
+
+pub spec fn total_penalty_of<Node: Key + Owned>(
+  edges: [Edge<Node>],
+  levels: Map<Node, Int>,
+) -> Int {
+  edges.sum(edge => penalty_of(edge, levels))
+}
+
+// The list has just the edges that fail to climb, once each and in order, with the right numbers.
+pub spec fn lists_offenders<Node: Key + Owned>(
+  edges: [Edge<Node>],
+  levels: Map<Node, Int>,
+  offenders: [Offender],
+) -> Bool {
+  (every offender in offenders {
+    offender.index < edges.size
+      and offender.fall >= 0
+      and offender.fall == fall_of(edges[offender.index], levels)
+      and offender.penalty == penalty_of(edges[offender.index], levels)
+  })
+    and (every at in 1..offenders.size { offenders[at - 1].index < offenders[at].index })
+    and every index, edge in edges {
+      fall_of(edge, levels) < 0 or any offender in offenders { offender.index == index }
+    }
 }

@@ -21,11 +21,7 @@ pub fn best_levels(node_count: Size, edges: [Edge], max_levels: Int?) -> List<In
   require (max_levels else 1) >= 1
   claim result.size == node_count and is_within(result, max_levels)
   claim every level in result { level >= 0 }
-  claim every other: List<Int> {
-    if other.size == node_count and is_within(other, max_levels) {
-      total(edges, result) <= total(edges, other)
-    }
-  }
+  claim is_best(edges, result, max_levels)
 
   // The solver isn't proved, so its answer only leaves here if its flows show that it's the best.
   Solution { flows, levels } = solve(node_count, edges, max_levels)
@@ -64,6 +60,15 @@ fn solve(node_count: Size, edges: [Edge], max_levels: Int?) -> Solution {
   solution.levels.truncate(node_count)
   solution.flows.truncate(edges.size)
   solution
+}
+
+// No other levels within the limit have a lower total penalty.
+pub spec fn is_best(edges: [Edge], levels: [Int], max_levels: Int?) -> Bool {
+  every other: List<Int> {
+    if other.size == levels.size and is_within(other, max_levels) {
+      total(edges, levels) <= total(edges, other)
+    }
+  }
 }
 
 pub spec fn is_within(levels: [Int], max_levels: Int?) -> Bool {

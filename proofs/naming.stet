@@ -1,0 +1,100 @@
+// Carries what's proved about numbered nodes over to the caller's own names for them.
+
+part of peckingorder
+
+// `numbered` is `edges`, with each node replaced by its position in `nodes`.
+spec fn is_numbering<Node: Key + Owned>(
+  edges: [Edge<Node>],
+  nodes: Map<Node, Int>,
+  numbered: [agony.Edge],
+) -> Bool {
+  numbered.size == edges.size and every index, edge in edges {
+    nodes.position(edge.from) == numbered[index].from
+      and nodes.position(edge.to) == numbered[index].to
+      and edge.weight == numbered[index].weight
+  }
+}
+
+// Like `lists_offenders`, for the first `count` of some numbered edges.
+spec fn lists_numbered_offenders(
+  edges: [agony.Edge],
+  count: Int,
+  levels: [Int],
+  offenders: [Offender],
+) -> Bool {
+  count <= edges.size
+    and (every offender in offenders {
+      offender.index < count
+        and offender.fall >= 0
+        and offender.fall == agony.fall(edges[offender.index], levels)
+        and offender.penalty == agony.penalty(edges[offender.index], levels)
+    })
+    and (every at in 1..offenders.size { offenders[at - 1].index < offenders[at].index })
+    and every index in 0..count {
+      agony.fall(edges[index], levels) < 0 or any offender in offenders { offender.index == index }
+    }
+}
+
+// A Map and a list that give each node the same level give each edge the same fall.
+proof fn totals_match<Node: Key + Owned>(
+  edges: [Edge<Node>],
+  nodes: Map<Node, Int>,
+  numbered: [agony.Edge],
+  by_name: Map<Node, Int>,
+  by_number: [Int],
+) {
+  require is_numbering(edges, nodes, numbered), by_number.size == nodes.size
+  require every number, level in by_number { level == (by_name.get(nodes.key_at(number)) else 0) }
+  claim every index, edge in edges {
+    fall_of(edge, by_name) == agony.fall(numbered[index], by_number)
+  }
+
+  claim total_penalty_of(edges, by_name) == agony.total(numbered, by_number)
+
+  prove every index, edge in edges {
+    fall_of(edge, by_name) == agony.fall(numbered[index], by_number)
+  }
+
+  prove every index, edge in edges {
+    penalty_of(edge, by_name) == agony.penalty(numbered[index], by_number)
+  }
+
+  prove every count in 0..=edges.size {
+    total_penalty_of(edges[..count], by_name) == agony.total(numbered[..count], by_number)
+  }
+}
+
+proof fn beats_by_name<Node: Key + Copy + Owned>(
+  edges: [Edge<Node>],
+  nodes: Map<Node, Int>,
+  numbered: [agony.Edge],
+  best: [Int],
+  max_levels: Int?,
+  other: Map<Node, Int>,
+) {
+  require is_numbering(edges, nodes, numbered), best.size == nodes.size, (max_levels else 1) >= 1
+  require agony.is_best(numbered, best, max_levels), is_assignment(edges, other, max_levels)
+  claim agony.total(numbered, best) <= total_penalty_of(edges, other)
+
+  by_number = nodes.keys().map(node => other.get(node) else 0)
+  totals_match(edges, nodes, numbered, other, by_number)
+  prove agony.is_within(by_number, max_levels)
+}
+
+proof fn one_level_costs_the_weight<Node: Key + Copy + Owned>(
+  edges: [Edge<Node>],
+  nodes: Map<Node, Int>,
+  numbered: [agony.Edge],
+  best: [Int],
+  max_levels: Int?,
+) {
+  require is_numbering(edges, nodes, numbered), best.size == nodes.size, (max_levels else 1) >= 1
+  require agony.is_best(numbered, best, max_levels)
+  claim 0 <= agony.total(numbered, best) <= edges.sum(edge => edge.weight)
+
+  flat = Map<Node, Int>()
+  zeros = best.map(_ => 0)
+  totals_match(edges, nodes, numbered, flat, zeros)
+  prove agony.is_within(zeros, max_levels)
+  prove total_penalty_of(edges, flat) == edges.sum(edge => edge.weight)
+}
