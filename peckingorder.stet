@@ -70,6 +70,7 @@ pub fn rank<Node: Key + Copy + Owned>(
     }
   }
 
+  claim if succeeds and max_levels is none and not has_loop(edges) { result.total_penalty == 0 }
   claim if succeeds { lists_offenders(edges, result.levels, result.offenders) }
   claim if succeeds {
     result.offenders.sum(offender => offender.penalty) == result.total_penalty
@@ -89,6 +90,7 @@ pub fn rank<Node: Key + Copy + Owned>(
   total_penalty = offenders.sum(offender => offender.penalty)
 
   proof totals_match(edges, levels, numbered, levels, best)
+  proof loops_match(edges, levels, numbered)
   proof one_level_costs_the_weight(edges, levels, numbered, best, max_levels)
   prove every other: Map<Node, Int> {
     if is_assignment(edges, other, max_levels) { total_penalty <= total_penalty_of(edges, other) }
@@ -230,4 +232,17 @@ pub spec fn lists_offenders<Node: Key + Owned>(
     and every index, edge in edges {
       fall_of(edge, levels) < 0 or any offender in offenders { offender.index == index }
     }
+}
+
+pub spec fn has_loop<Node: Key + Owned>(edges: [Edge<Node>]) -> Bool {
+  any steps: List<Int> { is_loop(edges, steps) }
+}
+
+// The steps are positions in `edges`. Each starts where the one before it ended, and the first
+// starts where the last ended.
+pub spec fn is_loop<Node: Key + Owned>(edges: [Edge<Node>], steps: [Int]) -> Bool {
+  steps.size > 0
+    and (every step in steps { 0 <= step < edges.size })
+    and (every at in 1..steps.size { edges[steps[at - 1]].to == edges[steps[at]].from })
+    and edges[steps[steps.size - 1]].to == edges[steps[0]].from
 }

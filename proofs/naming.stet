@@ -98,3 +98,16 @@ proof fn one_level_costs_the_weight<Node: Key + Copy + Owned>(
   prove agony.is_within(zeros, max_levels)
   prove total_penalty_of(edges, flat) == edges.sum(edge => edge.weight)
 }
+
+proof fn loops_match<Node: Key + Owned>(
+  edges: [Edge<Node>],
+  nodes: Map<Node, Int>,
+  numbered: [agony.Edge],
+) {
+  require is_numbering(edges, nodes, numbered)
+  claim if agony.has_loop(numbered) { has_loop(edges) }
+
+  prove every steps: List<Int> {
+    if agony.is_loop(numbered, steps) { is_loop(edges, steps) }
+  }
+}

@@ -1,6 +1,6 @@
 // Minimizes agony on a graph whose nodes are numbered, by way of its dual, a circulation problem.
 
-part certificate
+part certificate, loops
 
 import ./circulation
 import ./primal_dual { Solution }
@@ -22,6 +22,7 @@ pub fn best_levels(node_count: Size, edges: [Edge], max_levels: Int?) -> List<In
   claim result.size == node_count and is_within(result, max_levels)
   claim every level in result { level >= 0 }
   claim is_best(edges, result, max_levels)
+  claim if max_levels is none and total(edges, result) > 0 { has_loop(edges) }
 
   // The solver isn't proved, so its answer only leaves here if its flows show that it's the best.
   Solution { flows, levels } = solve(node_count, edges, max_levels)
@@ -35,6 +36,10 @@ pub fn best_levels(node_count: Size, edges: [Edge], max_levels: Int?) -> List<In
     }
   } by {
     certified_is_best(edges, flows, levels, max_levels, other)
+  }
+
+  prove if max_levels is none and total(edges, levels) > 0 { has_loop(edges) } by {
+    penalty_needs_a_loop(edges, flows, levels)
   }
 
   levels
@@ -87,3 +92,19 @@ pub spec fn penalty(edge: Edge, levels: [Int]) -> Int {
 }
 
 pub spec fn total(edges: [Edge], levels: [Int]) -> Int { edges.sum(edge => penalty(edge, levels)) }
+
+pub spec fn has_loop(edges: [Edge]) -> Bool {
+  any steps: List<Int> { is_loop(edges, steps) }
+}
+
+// The steps are positions in `edges`. Each starts where the one before it ended, and the first
+// starts where the last ended.
+pub spec fn is_loop(edges: [Edge], steps: [Int]) -> Bool {
+  is_walk(edges, steps) and edges[steps[steps.size - 1]].to == edges[steps[0]].from
+}
+
+pub spec fn is_walk(edges: [Edge], steps: [Int]) -> Bool {
+  steps.size > 0
+    and (every step in steps { 0 <= step < edges.size })
+    and every at in 1..steps.size { edges[steps[at - 1]].to == edges[steps[at]].from }
+}

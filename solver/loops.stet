@@ -1,0 +1,67 @@
+// Proves that with no level limit, only a graph with a loop has a penalty.
+//
+// An edge with a penalty carries flow. Every node sends on what it receives, so the flow can be
+// followed from edge to edge, and it has to come back to one that it has already used.
+
+part of agony
+
+proof fn penalty_needs_a_loop(edges: [Edge], flows: [Int], levels: [Int]) {
+  require is_certified(edges, flows, levels, none), total(edges, levels) > 0
+  claim has_loop(edges)
+
+  prove any edge in edges { penalty(edge, levels) > 0 }
+
+  if edges.find_where(edge => penalty(edge, levels) > 0) is some(first) {
+    follow_flow(edges, flows, levels, [first])
+  }
+}
+
+proof fn follow_flow(edges: [Edge], flows: [Int], levels: [Int], steps: [Int]) {
+  require is_certified(edges, flows, levels, none)
+  require is_walk(edges, steps), steps.all_distinct(step => step), flows[steps[steps.size - 1]] > 0
+  claim has_loop(edges)
+  decreases edges.size - steps.size
+
+  last = steps[steps.size - 1]
+  node = edges[last].to
+  pigeonhole_in_range(steps, step => step, 0, edges.size)
+  prove excess(edges, flows, edges.size, node) == 0
+  next = way_out(edges, flows, edges.size, node)
+  if next < 0 {
+    dead_end_has_excess(edges, flows, edges.size, last)
+  } else if steps.find(next) is some(at) {
+    found_loop(edges, steps[at..])
+  } else {
+    pigeonhole_in_range(steps + [next], step => step, 0, edges.size)
+    follow_flow(edges, flows, levels, steps + [next])
+  }
+}
+
+proof fn found_loop(edges: [Edge], steps: [Int]) {
+  require is_loop(edges, steps), steps.size <= edges.size
+  claim has_loop(edges)
+}
+
+// One of the first `count` edges that carries flow out of a node, or -1 if none does.
+spec fn way_out(edges: [Edge], flows: [Int], count: Int, node: Int) -> Int {
+  claim result < 0
+    or (result < edges.size
+      and result < flows.size
+      and edges[result].from == node
+      and flows[result] > 0)
+
+  if count <= 0 or count > edges.size or count > flows.size { return -1 }
+  if edges[count - 1].from == node and flows[count - 1] > 0 { return count - 1 }
+  way_out(edges, flows, count - 1, node)
+}
+
+proof fn dead_end_has_excess(edges: [Edge], flows: [Int], count: Int, way_in: Int) {
+  require flows.size == edges.size, 0 <= count <= edges.size, 0 <= way_in < edges.size
+  require every flow in flows { flow >= 0 }
+  require way_out(edges, flows, count, edges[way_in].to) < 0
+  claim excess(edges, flows, count, edges[way_in].to)
+    >= if way_in < count { flows[way_in] } else { 0 }
+  decreases count
+
+  if count > 0 { dead_end_has_excess(edges, flows, count - 1, way_in) }
+}
