@@ -14,18 +14,30 @@ const visit_cost = 4
 pub fn route(edit network: Residual) {
   var labels = List.filled(network.node_count(), cut_off)
   loop {
-    nearest_first = relabel_all(network, edit labels)
-    if not nearest_first.any(node => network.excess[node] > 0) { return }
-
-    // Starting far away lets the excesses along a long path merge, and cross it in one pass.
-    for node in reverse nearest_first {
-      if network.excess[node] > 0 {
-        _ = push_downhill(edit network, labels, node, _ => {})
-      }
-    }
-
-    find_detours(edit network, edit labels, nearest_first)
+    // A large excess that should spread over many small deficits tends to visit them one at a
+    // time. In the mirror image they all come to it at once, so the rounds take turns.
+    if not push_round(edit network, edit labels) { return }
+    network.mirror()
+    moved = push_round(edit network, edit labels)
+    network.mirror()
+    if not moved { return }
   }
+}
+
+// Gets some of the excess to a deficit, or returns false if none can get there.
+fn push_round(edit network: Residual, edit labels: [u32]) -> Bool {
+  nearest_first = relabel_all(network, edit labels)
+  if not nearest_first.any(node => network.excess[node] > 0) { return false }
+
+  // Starting far away lets the excesses along a long path merge, and cross it in one pass.
+  for node in reverse nearest_first {
+    if network.excess[node] > 0 {
+      _ = push_downhill(edit network, labels, node, _ => {})
+    }
+  }
+
+  find_detours(edit network, edit labels, nearest_first)
+  true
 }
 
 // Makes every label exact, and returns the nodes that aren't cut off, in order of their labels.
