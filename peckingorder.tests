@@ -1,3 +1,5 @@
+import random
+
 fn edge(from: Str, to: Str, weight: Int = 1) -> Edge<Text> { Edge { from, to, weight } }
 
 test "the lightest edge of a loop is the one that falls" {
@@ -100,4 +102,18 @@ test "no level is left empty" (sample: List<(Node, Node, u32)>, limit: Limit?) {
 test "a graph without loops has no penalty" (sample: List<(Node, Node, u32)>) {
   hierarchy = rank(edges_of(sample).filter(each => each.from > each.to))
   expect hierarchy.total_penalty == 0 and hierarchy.score() == 1.0
+}
+
+// Generated lists are short, and the solver needs many phases only when there are many levels.
+test "shuffling a deep graph changes no level" {
+  var rng = random.new(each(0..4)), edges = List<Edge<Int>>()
+  for _ in 0..1000 {
+    from = rng.below(300)
+    edges.push(Edge { from, to: from + rng.between(-2, 8), weight: rng.below(4) })
+  }
+
+  limit = each(none, 2, 20)
+  levels = rank(edges, limit).levels
+  rng.shuffle(edit edges)
+  expect rank(edges, limit).levels == levels
 }
