@@ -1,3 +1,78 @@
 # Hidden Pecking Order
 
-A Stet package that assigns levels to the nodes of a directed graph, so that edges pointing the wrong way are penalized least. SPEC.md describes it.
+A Stet package that assigns levels to the nodes of a directed graph, so that edges pointing the wrong way are penalized least, and measures how hierarchical the graph is.
+
+Levels count up from 0, and an edge should climb. One that doesn't costs its weight times one more than the levels it falls, a measure known as agony. So an edge that stays on its level costs its weight, and one that falls two levels costs three times that.
+
+## Using it
+
+Add this folder to your project with `stet add FOLDER local/peckingorder`.
+
+```stet
+import local/peckingorder { Edge }
+
+fn main() {
+  // Each edge leads from the loser of some fights to the winner.
+  fights: List<Edge<Text>> = [
+    Edge { from: "Dot", to: "Peg", weight: 4 },
+    Edge { from: "Peg", to: "Ada", weight: 5 },
+    Edge { from: "Ada", to: "Dot", weight: 1 },
+  ]
+
+  flock = peckingorder.rank(fights)
+  Console.print("Ada is on level {flock.levels["Ada"]}")  // Ada is on level 2
+  for upset in flock.offenders {
+    Console.print("{fights[upset.index].to}'s win costs {upset.penalty}")  // Dot's win costs 3
+  }
+
+  Console.print("The score is {flock.score()}")  // The score is 0.7
+
+  two_tiers = peckingorder.rank(fights, max_levels: 2)
+  Console.print("Two levels cost {two_tiers.total_penalty}")  // Two levels cost 6
+}
+```
+
+A node is any value that can be a Map's key, such as a Text or an Int. A weight is a whole number, 0 or more, and is 1 if you leave it out. Scale fractions up first. demo/main.stet is a longer example.
+
+| `rank` returns | |
+|-|-|
+| `levels` | A Map from each node to its level. If several assignments are equally good, each node gets the lowest level that it has in any of them, so the order of the edges doesn't matter. |
+| `offenders` | The edges that fail to climb, in the order given. Each has its `index` in your list, its `fall` and its `penalty`. |
+| `total_penalty`, `total_weight` | The sums of the penalties and of all the weights. |
+| `score()` | 1 − total penalty / total weight. It's 1 if there's no penalty, and 0 if nothing beats putting every node on one level. |
+
+`rank` fails with a `Problem` if the limit is below 1, a weight is negative, the weights add up to more than 2^63 − 2, or there are more than 2^26 edges (about 67 million).
+
+## What's proved
+
+These hold whenever `rank` returns. The proofs are checked for nodes that are Ints and Texts.
+
+- The offenders are exactly the edges that fail to climb, each listed once with the right fall and penalty.
+- Their penalties add up exactly to the total, which is from 0 to the total weight.
+- `rank` fails in the four cases above, and in no others.
+
+## What's checked on every call
+
+The solver, which finds a circulation by the primal-dual method, isn't proved. Instead `rank` checks each answer against the circulation, in linear time, and would panic rather than return one that failed. It's proved that for any answer that passes:
+
+- Every node has a level, and it's within the limit.
+- No assignment within the limit has a lower total penalty.
+- With no limit, a graph without loops has a penalty of zero.
+
+## What's only tested
+
+- That the solver finishes and passes the check, with no overflow on the way.
+- That ties go to the lowest levels. Small graphs are compared with a search of every assignment.
+- The score, and which `Problem` is reported.
+
+## Speed
+
+The time grows with the number of edges, and with the number of levels that loops span. bench/main.stet measured these on one core:
+
+| Graph | 100,000 edges | 1,000,000 edges |
+|-|-|-|
+| A chain, with no limit | 0.01 s | 0.1 s |
+| Loops, with up to about 30 levels | 0.1 to 0.4 s | 2 to 9 s |
+| Loops, with hundreds or thousands of levels | 0.2 to 2.4 s | 3 to 41 s |
+
+A million edges take up to 700 MB. If you don't need a limit, leave it out: a graph with no limit is solved in separate parts, which was five times as fast as a generous limit on one deep graph.
