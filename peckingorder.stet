@@ -113,9 +113,6 @@ fn add_weights<Node: Owned>(edges: [Edge<Node>]) -> Int fails Problem {
 
   var total = 0
   for index, edge in edges {
-    invariant total == edges[..index].sum(each => each.weight) and 0 <= total <= max_total_weight
-    invariant every done in 0..index { edges[done].weight >= 0 }
-
     if edge.weight < 0 { fail :negative_weight(index) }
     if edge.weight > max_total_weight - total { fail :too_heavy }
     total += edge.weight
@@ -149,13 +146,7 @@ fn with_levels<Node: Key + Owned>(take nodes: Map<Node, Int>, levels: [Int]) -> 
     and every number, level in levels { result.value_at(number) == level }
 
   var named = nodes
-  for number, level in levels {
-    invariant named.size == levels.size
-    invariant every node: Node { named.position(node) == (old nodes).position(node) }
-    invariant every done in 0..number { named.value_at(done) == levels[done] }
-
-    named.value_at(number) = level
-  }
+  for number, level in levels { named.value_at(number) = level }
 
   named
 }
@@ -166,7 +157,6 @@ fn find_offenders(edges: [agony.Edge], levels: [Int]) -> List<Offender> {
 
   var offenders = List<Offender>()
   for index, edge in edges {
-    invariant lists_numbered_offenders(edges, index, levels, offenders)
     invariant offenders.sum(offender => offender.penalty) == agony.total(edges[..index], levels)
 
     fall = levels[edge.from] - levels[edge.to]

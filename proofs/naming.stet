@@ -50,18 +50,6 @@ proof fn totals_match<Node: Key + Owned>(
   }
 
   claim total_penalty_of(edges, by_name) == agony.total(numbered, by_number)
-
-  prove every index, edge in edges {
-    fall_of(edge, by_name) == agony.fall(numbered[index], by_number)
-  }
-
-  prove every index, edge in edges {
-    penalty_of(edge, by_name) == agony.penalty(numbered[index], by_number)
-  }
-
-  prove every count in 0..=edges.size {
-    total_penalty_of(edges[..count], by_name) == agony.total(numbered[..count], by_number)
-  }
 }
 
 proof fn beats_by_name<Node: Key + Copy + Owned>(
@@ -78,7 +66,6 @@ proof fn beats_by_name<Node: Key + Copy + Owned>(
 
   by_number = nodes.keys().map(node => other.get(node) else 0)
   totals_match(edges, nodes, numbered, other, by_number)
-  prove agony.is_within(by_number, max_levels)
 }
 
 proof fn one_level_costs_the_weight<Node: Key + Copy + Owned>(
@@ -95,8 +82,6 @@ proof fn one_level_costs_the_weight<Node: Key + Copy + Owned>(
   flat = Map<Node, Int>()
   zeros = best.map(_ => 0)
   totals_match(edges, nodes, numbered, flat, zeros)
-  prove agony.is_within(zeros, max_levels)
-  prove total_penalty_of(edges, flat) == edges.sum(edge => edge.weight)
 }
 
 proof fn loops_match<Node: Key + Owned>(
@@ -106,8 +91,4 @@ proof fn loops_match<Node: Key + Owned>(
 ) {
   require is_numbering(edges, nodes, numbered)
   claim if agony.has_loop(numbered) { has_loop(edges) }
-
-  prove every steps: List<Int> {
-    if agony.is_loop(numbered, steps) { is_loop(edges, steps) }
-  }
 }

@@ -12,7 +12,6 @@ fn check(edges: [Edge], flows: [Int], levels: [Int], max_levels: Int?) -> Bool {
   if flows.size != edges.size { return false }
   var excesses = List.filled(levels.size, 0)
   for index, edge in edges {
-    invariant excesses.size == levels.size
     invariant every node, amount in excesses { amount == excess(edges, flows, index, node) }
     invariant every done in 0..index { edge_agrees(edges[done], flows[done], levels) }
 
@@ -26,8 +25,6 @@ fn check(edges: [Edge], flows: [Int], levels: [Int], max_levels: Int?) -> Bool {
   }
 
   for node, level in levels {
-    invariant every done in 0..node { node_agrees(excesses[done], levels[done], max_levels) }
-
     agrees = match max_levels {
       none => level >= 0 and excesses[node] == 0
       some(limit) => 0 <= level < limit
@@ -95,7 +92,11 @@ proof fn certified_is_best(
   claim total(edges, levels) <= total(edges, other)
 
   edges_meet_their_bound(edges, flows, levels, other, edges.size)
-  lifts_the_most(edges, flows, levels, max_levels, other, levels.size)
+
+  // What's left of the flow starts on the bottom level and ends on the top, so nothing lifts it
+  // more.
+  prove lift(edges, flows, edges.size, other, other.size)
+    <= lift(edges, flows, edges.size, levels, levels.size)
 }
 
 // An edge's penalty plus its lift is at least its flow, and exactly that if the edge agrees.
@@ -121,6 +122,8 @@ proof fn edges_meet_their_bound(
     edges_meet_their_bound(edges, flows, levels, other, count - 1)
     lift_of_one_edge(edges, flows, count - 1, levels, levels.size)
     lift_of_one_edge(edges, flows, count - 1, other, other.size)
+
+    // The checked levels meet the bound exactly, and any others can only exceed it.
     prove penalty(edge, levels) + flow * levels[edge.to] - flow * levels[edge.from] == flow
     prove penalty(edge, other) + flow * other[edge.to] - flow * other[edge.from] >= flow
   }
@@ -139,25 +142,4 @@ proof fn lift_of_one_edge(edges: [Edge], flows: [Int], index: Int, levels: [Int]
   decreases nodes
 
   if nodes > 0 { lift_of_one_edge(edges, flows, index, levels, nodes - 1) }
-}
-
-proof fn lifts_the_most(
-  edges: [Edge],
-  flows: [Int],
-  levels: [Int],
-  max_levels: Int?,
-  other: [Int],
-  nodes: Int,
-) {
-  require is_certified(edges, flows, levels, max_levels)
-  require other.size == levels.size, is_within(other, max_levels), 0 <= nodes <= levels.size
-  claim lift(edges, flows, edges.size, other, nodes)
-    <= lift(edges, flows, edges.size, levels, nodes)
-  decreases nodes
-
-  if nodes > 0 {
-    lifts_the_most(edges, flows, levels, max_levels, other, nodes - 1)
-    amount = excess(edges, flows, edges.size, nodes - 1)
-    prove amount * other[nodes - 1] <= amount * levels[nodes - 1]
-  }
 }

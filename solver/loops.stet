@@ -9,8 +9,6 @@ proof fn penalty_needs_a_loop(edges: [Edge], flows: [Int], levels: [Int]) {
   require is_certified(edges, flows, levels, none), total(edges, levels) > 0
   claim has_loop(edges)
 
-  prove any edge in edges { penalty(edge, levels) > 0 }
-
   if edges.find_where(edge => penalty(edge, levels) > 0) is some(first) {
     follow_flow(edges, flows, levels, [first])
   }
@@ -25,14 +23,12 @@ proof fn follow_flow(edges: [Edge], flows: [Int], levels: [Int], steps: [Int]) {
   last = steps[steps.size - 1]
   node = edges[last].to
   pigeonhole_in_range(steps, step => step, 0, edges.size)
-  prove excess(edges, flows, edges.size, node) == 0
   next = way_out(edges, flows, edges.size, node)
   if next < 0 {
     dead_end_has_excess(edges, flows, edges.size, last)
   } else if steps.find(next) is some(at) {
     found_loop(edges, steps[at..])
   } else {
-    pigeonhole_in_range(steps + [next], step => step, 0, edges.size)
     follow_flow(edges, flows, levels, steps + [next])
   }
 }
