@@ -16,6 +16,9 @@ pub const max_edges: Int = agony.max_edges
 // The most that the weights may add up to. Every penalty then fits in an Int.
 pub const max_total_weight: Int = agony.max_total_weight
 
+// These are the limits that README.md gives.
+claim max_edges == 1 << 26 and max_total_weight == (1 << 63) - 2
+
 // Says that `to` belongs above `from`. A node is any value that can be a Map's key.
 pub data Edge<Node: Owned> { from: Node, to: Node, weight: Int = 1 }
 
@@ -57,6 +60,7 @@ pub fn rank<Node: Key + Copy + Owned>(
   max_levels: Int? = none,
 ) -> Hierarchy<Node> fails Problem {
   claim succeeds == is_rankable(edges, max_levels)
+  claim if fails problem { is_first_problem(edges, max_levels, problem) }
   claim if succeeds { is_assignment(edges, result.levels, max_levels) }
   claim if succeeds {
     result.total_penalty == total_penalty_of(edges, result.levels)
@@ -109,6 +113,7 @@ pub fn Hierarchy.score(self) -> F64 {
 
 fn add_weights<Node: Owned>(edges: [Edge<Node>]) -> Int fails Problem {
   claim succeeds == has_fit_weights(edges)
+  claim if fails problem { is_first_bad_weight(edges, problem) }
   claim if succeeds { result == edges.sum(edge => edge.weight) }
 
   var total = 0
@@ -176,6 +181,30 @@ pub spec fn is_rankable<Node: Owned>(edges: [Edge<Node>], max_levels: Int?) -> B
 
 pub spec fn has_fit_weights<Node: Owned>(edges: [Edge<Node>]) -> Bool {
   (every edge in edges { edge.weight >= 0 }) and edges.sum(edge => edge.weight) <= max_total_weight
+}
+
+// The limit is looked at first, then the number of edges, and then the weights.
+pub spec fn is_first_problem<Node: Owned>(
+  edges: [Edge<Node>],
+  max_levels: Int?,
+  problem: Problem,
+) -> Bool {
+  if (max_levels else 1) < 1 { return problem is :limit_below_one }
+  if edges.size > max_edges { return problem is :too_many_edges }
+  is_first_bad_weight(edges, problem)
+}
+
+// The problem is with one edge's weight, and there's none with those before it.
+pub spec fn is_first_bad_weight<Node: Owned>(edges: [Edge<Node>], problem: Problem) -> Bool {
+  match problem {
+    :negative_weight(index) =>
+      index < edges.size and edges[index].weight < 0 and has_fit_weights(edges[..index])
+    :too_heavy => any index, edge in edges {
+      has_fit_weights(edges[..index])
+        and edges[..index].sum(earlier => earlier.weight) + edge.weight > max_total_weight
+    }
+    :limit_below_one | :too_many_edges => false
+  }
 }
 
 // Both ends of every edge have a level, and every level is within the limit.

@@ -53,7 +53,22 @@ test "bad input is refused, with the reason" {
   expect rank([edge("a", "b")], each(0, -1, Int.min_value())) fails :limit_below_one
   expect rank([edge("a", "b"), edge("b", "c", -1)]) fails :negative_weight(1)
   expect rank([edge("a", "b", max_total_weight), edge("b", "c")]) fails :too_heavy
+}
+
+test "of two problems, it's the limit that's reported, or else the earlier edge's" {
+  negative = edge("a", "b", each(-1, Int.min_value()))
+  huge = edge("a", "b", Int.max_value())
+  expect rank([each(negative, huge)], 0) fails :limit_below_one
+  expect rank([edge("a", "b"), negative, negative]) fails :negative_weight(1)
+  expect rank([negative, huge, huge]) fails :negative_weight(0)
+  expect rank([huge, negative]) fails :too_heavy
+}
+
+test "each problem has a message" {
+  expect "{Problem.limit_below_one}" == "the level limit has to be at least 1"
+  expect "{Problem.too_many_edges}" == "there are more than 67108864 edges"
   expect "{Problem.negative_weight(1)}" == "edge 1 has a negative weight"
+  expect "{Problem.too_heavy}" == "the weights add up to more than 9223372036854775806"
 }
 
 test "the heaviest graph gets an exact answer" {
