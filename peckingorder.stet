@@ -62,6 +62,7 @@ pub fn rank<Node: Key + Copy + Owned>(
   claim succeeds == is_rankable(edges, max_levels)
   claim if fails problem { is_first_problem(edges, max_levels, problem) }
   claim if succeeds { is_assignment(edges, result.levels, max_levels) }
+  claim if succeeds { has_keys(result.levels, named_nodes(edges)) }
   claim if succeeds {
     result.total_penalty == total_penalty_of(edges, result.levels)
   }
@@ -108,6 +109,19 @@ pub fn rank<Node: Key + Copy + Owned>(
 // How hierarchical the graph is, from 0 to 1. It's 1 if there's no penalty, and 0 if no levels do
 // better than leaving every node on the same one, which costs the total weight.
 pub fn Hierarchy.score(self) -> F64 {
+  // `rank` is proved to return totals like these.
+  spec is_ranked = 0 <= @total_penalty <= @total_weight
+
+  claim if is_ranked { 0.0 <= result <= 1.0 }
+  claim if @total_penalty == 0 { result == 1.0 }
+  claim if is_ranked {
+    (result == 0.0) == (@total_penalty > 0 and @total_penalty == @total_weight)
+  }
+
+  claim if is_ranked and @total_weight > 0 {
+    (result - (1.0 - F64(@total_penalty) / F64(@total_weight))).abs() <= 1e-14
+  }
+
   if @total_penalty == 0 { 1.0 } else { F64(@total_weight - @total_penalty) / F64(@total_weight) }
 }
 
@@ -131,10 +145,12 @@ fn number_nodes<Node: Key + Copy + Owned>(
   edges: [Edge<Node>],
 ) -> (Map<Node, Int>, List<agony.Edge>) {
   claim is_numbering(edges, result.0, result.1)
+  claim has_keys(result.0, named_nodes(edges))
 
   var nodes = Map<Node, Int>(), numbered = List<agony.Edge>()
   for index, edge in edges {
     invariant is_numbering(edges[..index], nodes, numbered)
+    invariant has_keys(nodes, named_nodes(edges[..index]))
 
     from = nodes.position_or_insert(edge.from, 0)
     to = nodes.position_or_insert(edge.to, 0)
@@ -205,6 +221,21 @@ pub spec fn is_first_bad_weight<Node: Owned>(edges: [Edge<Node>], problem: Probl
     }
     :limit_below_one | :too_many_edges => false
   }
+}
+
+// Each node that the edges name, once, in the order that they first do. `from` comes before `to`.
+pub spec fn named_nodes<Node: Key + Owned>(edges: [Edge<Node>]) -> [Node] {
+  last = edges.last() else return []
+  with_node(with_node(named_nodes(edges[..edges.size - 1]), last.from), last.to)
+}
+
+spec fn with_node<Node: Key + Owned>(nodes: [Node], node: Node) -> [Node] {
+  if nodes.has(node) { nodes } else { nodes + [node] }
+}
+
+// The Map has just these keys, in this order.
+pub spec fn has_keys<Node: Key + Owned>(levels: Map<Node, Int>, nodes: [Node]) -> Bool {
+  levels.size == nodes.size and every position, node in nodes { levels.key_at(position) == node }
 }
 
 // Both ends of every edge have a level, and every level is within the limit.

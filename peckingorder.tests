@@ -43,6 +43,11 @@ test "an edge with no weight lifts nothing, and offends at no cost" {
   expect hierarchy.score() == 1.0
 }
 
+test "the nodes are listed as the edges first name them, whatever their levels" {
+  hierarchy = rank([edge("z", "m"), edge("lone", "lone", 0), edge("a", "z"), edge("a", "m")])
+  expect hierarchy.levels.into_list() == [("z", 1), ("m", 2), ("lone", 0), ("a", 0)]
+}
+
 test "a graph may be empty" {
   hierarchy = rank(List<Edge<Text>>(), each(none, 1))
   expect hierarchy.levels.is_empty() and hierarchy.offenders.is_empty()
