@@ -3,14 +3,14 @@
 part certificate, loops
 
 import ./circulation
+import ./duality { Link }
 import ./primal_dual { Solution }
-import ./residual { Link }
 
 pub data Edge { from: Size, to: Size, weight: Int } where weight >= 0
 
 // An edge brings at most two nodes, and a level limit adds two links for each node. So with this
 // many edges, there are at most 5/8 as many links as the circulation solver takes.
-pub const max_edges = circulation.max_size / 16
+pub const max_edges = duality.max_size / 16
 
 // The links that enforce a level limit have to outweigh all the edges together.
 const unbreakable = Int.max_value()

@@ -1,12 +1,8 @@
 // Solves a circulation problem, and picks the lowest of the levels that go with its answer.
 
 import graph
+import ./duality { Link, max_size }
 import ./primal_dual { Solution }
-import ./residual { Link }
-
-// The graph package takes no more nodes or edges than this, and `lowest_levels` gives it each link
-// in both directions.
-pub const max_size = 1 << 30
 
 // No level in the result is negative, and no other solution like that has any node lower.
 pub fn solve(node_count: Size, links: [Link]) -> Solution {

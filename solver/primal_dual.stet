@@ -4,7 +4,8 @@
 // slack. Each phase raises nodes until every excess has a path of arcs with no slack to a deficit,
 // and then routes what it can along those. Once no excess is left, the flow is a circulation.
 
-import ./residual { Link, Residual }
+import ./duality { Link }
+import ./residual { Residual }
 import ./routing
 
 // A flow for each link and a level for each node. Every node sends on all that it receives. A link

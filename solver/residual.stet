@@ -1,8 +1,6 @@
 // A flow that's being worked on, laid out so that a node's arcs are next to each other in memory.
 
-// Carries a flow from 0 to `capacity`. Each unit gains `rise`, which is also how many levels `to`
-// should be above `from`.
-pub data Link { from: Size, to: Size, capacity: Int, rise: Int } where capacity >= 0
+import ./duality { Link }
 
 // One direction of a link. Its twin is the other direction, which takes flow back, so the two
 // have `capacity` of room between them.

@@ -1,5 +1,5 @@
 import graph
-import ./residual { Link }
+import ./duality { Link }
 
 const node_count = 7
 

@@ -1,7 +1,7 @@
 // Small generated networks, and what the solver's tests ask of a solution.
 
+import ./duality { Link }
 import ./primal_dual { Solution }
-import ./residual { Link }
 
 pub const node_count = 7
 
