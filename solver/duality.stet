@@ -209,3 +209,21 @@ proof fn raising_lifts(
     prove amount * gain >= if amount > 0 { gain } else { 0 }
   }
 }
+
+pub proof fn inflow_after_change(
+  links: [Link],
+  flows: [Int],
+  index: Int,
+  flow: Int,
+  count: Int,
+  node: Int,
+) {
+  require flows.size == links.size, 0 <= index < links.size, count <= links.size
+
+  spec change = if index < count { flow - flows[index] } else { 0 }
+
+  claim inflow(links, flows.with_item_at(index, flow), count, node)
+    == inflow(links, flows, count, node)
+      + (if links[index].to == node { change } else { 0 })
+      - (if links[index].from == node { change } else { 0 })
+}

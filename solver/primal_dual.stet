@@ -21,10 +21,10 @@ pub fn solve(node_count: Size, links: [Link]) -> Solution {
     // for each of many small deficits. In the mirror image, they all come to it at once.
     for _ in 0..2 {
       raise_levels(network, edit levels)
-      network.with_only(
-        (node, arc) => levels[arc.target] - levels[node] == arc.rise,
-        (edit tight) => routing.route(edit tight),
-      )
+      (part, old_positions) = network.tight_part(levels)
+      var tight = part
+      routing.route(edit tight)
+      network.absorb(tight, old_positions)
 
       network.mirror()
       for edit level in levels { level = -level }
