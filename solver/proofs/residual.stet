@@ -105,6 +105,11 @@ pub proof fn arc_leaves(network: Residual, node: Int, position: Int) {
   arc_is_sound(network, position)
 }
 
+pub proof fn cut_shows_stuck(network: Residual, cut: [Bool]) {
+  require network.is_cut(cut)
+  claim network.is_stuck()
+}
+
 // How many ends of the first `count` links are at nodes below this one.
 spec fn ends_below(links: [Link], count: Int, node: Int) -> Int {
   claim 0 <= result <= max(2 * count, 0), node > 0 or result == 0
