@@ -227,3 +227,8 @@ pub proof fn inflow_after_change(
       + (if links[index].to == node { change } else { 0 })
       - (if links[index].from == node { change } else { 0 })
 }
+
+pub proof fn cost_when_flat(links: [Link], levels: [Int]) {
+  require every level in levels { level == 0 }
+  claim cost(links, levels) == cost(links, [])
+}

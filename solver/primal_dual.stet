@@ -4,75 +4,247 @@
 // slack. Each phase raises nodes until every excess has a path of arcs with no slack to a deficit,
 // and then routes what it can along those. Once no excess is left, the flow is a circulation.
 
-import ./duality { Link }
-import ./residual { Residual }
+part proofs/primal_dual
+
+import ./duality { Link, agrees, circulates, cost }
+import ./frontier { Frontier }
+import ./layout
+import ./residual { Residual, surplus }
 import ./routing
 
 // A flow for each link and a level for each node. Every node sends on all that it receives. A link
 // that climbs less than its rise is full, and one that climbs more is empty.
 pub data Solution { flows: List<Int>, levels: List<Int> }
 
-// The capacities of the links with a positive rise have to add up to an Int.
-pub fn solve(node_count: Size, links: [Link]) -> Solution {
-  (start, backward_arcs) = residual.of_links(node_count, links)
-  var network = start, levels = List.filled(node_count, 0)
-  while network.excess.any(excess => excess > 0) {
-    // A phase only leads an excess to its nearest deficit, so one large excess could need a phase
-    // for each of many small deficits. In the mirror image, they all come to it at once.
-    for _ in 0..2 {
-      raise_levels(network, edit levels)
-      (part, old_positions) = network.tight_part(levels)
-      var tight = part
-      routing.route(edit tight)
-      network.absorb(tight, old_positions)
-
-      network.mirror()
-      for edit level in levels { level = -level }
-    }
-  }
-
-  Solution { flows: backward_arcs.map(position => network.arcs[position].room), levels }
+pub spec fn Solution.solves(self, node_count: Int, links: [Link]) -> Bool {
+  @levels.size == node_count
+    and (every level in @levels { level >= 0 })
+    and circulates(links, @flows, node_count)
+    and agrees(links, @flows, @levels)
 }
 
-data Visit { distance: Int, node: Size }
+pub fn solve(node_count: Size, links: [Link]) -> Solution {
+  proved require duality.is_solvable(node_count, links)
+  claim never panics
+  claim terminates
+  claim result.solves(node_count, links)
 
-fn is_nearer(a: Visit, b: Visit) -> Bool { a.distance < b.distance }
+  (start, backward_arcs) = residual.of_links(node_count, links)
+  spec start_layout = start.layout
+  var network = start, levels = List.filled(node_count, 0), height = 0
+  proof duality.cost_when_flat(links, levels)
+  while network.excess.any(excess => excess > 0) {
+    invariant network.layout == start_layout, levels.size == node_count
+    invariant is_between_phases(network, levels, height)
+    decreases work_left(network, levels)
 
-// Raises each node by the least total slack of a path from it to a deficit. This is Dijkstra's
-// algorithm, run backward from all the deficits until it has found every excess.
-fn raise_levels(network: Residual, edit levels: [Int]) {
-  var distances = network.excess.map(excess => if excess < 0 { 0 } else { Int.max_value() })
-  var unfound = network.excess.count(excess => excess > 0), radius = 0
-
-  // Most nodes are as far away as the one that led to them, and those skip the heap.
-  var at_radius = List<Size>(), beyond = Heap<Visit>()
-  for node, excess in network.excess {
-    if excess < 0 { at_radius.push(node) }
+    // A phase only leads an excess to its nearest deficit, so one large excess could need a phase
+    // for each of many small deficits. In the mirror image, they all come to it at once.
+    run_phase(edit network, edit levels, edit height)
+    mirror(edit network, edit levels, height)
+    run_phase(edit network, edit levels, edit height)
+    mirror(edit network, edit levels, height)
+    proof layout.mirrored_twice(start_layout)
   }
 
-  while unfound > 0 {
-    node = at_radius.pop() else {
-      visit = beyond.pop(is_nearer) else panic("an excess can always go back the way it came")
-      if visit.distance > distances[visit.node] { continue }
-      radius = visit.distance
-      visit.node
-    }
+  proof residual.flows_are_in_backward_arcs(network)
+  proof residual.excess_is_inflow(network)
+  flows = backward_arcs.map(position => network.arcs[position].room)
+  prove flows == network.flows
+  prove surplus(network.excess) == 0
+  Solution { flows, levels }
+}
 
-    if network.excess[node] > 0 { unfound -= 1 }
-    for arc in network.arcs_from(node) {
-      if not arc.twin_has_room() { continue }
-      slack = levels[node] - levels[arc.target] + arc.rise
-      distance = radius + slack
-      if distance >= distances[arc.target] { continue }
+// `height` is at least as high as any level.
+fn run_phase(edit network: Residual, edit levels: [Int], edit height: Int) {
+  proved require is_between_phases(network, levels, height)
+  claim never panics
+  claim terminates
+  claim is_between_phases(network, levels, height), network.layout == old network.layout
+  claim work_left(network, levels) + Int(surplus(old network.excess) > 0)
+    <= work_left(old network, old levels)
 
-      distances[arc.target] = distance
-      if slack == 0 {
-        at_radius.push(arc.target)
-      } else {
-        beyond.push(Visit { distance, node: arc.target }, is_nearer)
-      }
-    }
+  height += raise_levels(network, edit levels)
+  (part, old_positions) = network.tight_part(levels)
+  var tight = part
+  routing.route(edit tight)
+  proof residual.tight_flows_agree(tight, levels)
+  network.absorb(tight, old_positions)
+}
+
+// Mirrors the network, and turns the levels upside down to match.
+fn mirror(edit network: Residual, edit levels: [Int], height: Int) {
+  proved require is_between_phases(network, levels, height)
+  claim never panics
+  claim is_between_phases(network, levels, height),
+    network.layout == (old network.layout).mirrored()
+  claim work_left(network, levels) == work_left(old network, old levels)
+
+  for edit level in levels { level = height - level }
+  proof layout.cost_of_turned(network.layout.links, old levels, levels, height)
+  network.mirror()
+}
+
+// Raises each node by the least total slack of a path from it to a deficit, but no more than the
+// farthest excess rises, and returns that amount.
+fn raise_levels(network: Residual, edit levels: [Int]) -> Int {
+  proved require is_feasible(network, levels)
+  proved require every level in levels {
+    level + cost(network.layout.links, levels) < Int.max_value()
   }
 
+  claim never panics
+  claim terminates
+  claim is_feasible(network, levels)
+  claim result >= 0, every node, level in old levels { levels[node] <= level + result }
+  claim cost(network.layout.links, levels) + result <= cost(network.layout.links, old levels)
+  claim if result == 0 and surplus(network.excess) > 0 { not network.is_stuck_on(levels) }
+
+  (distances, radius) = measure_distances(network, levels)
+  proof raising_is_safe(network, levels, distances, radius)
   for node, distance in distances { levels[node] += min(distance, radius) }
+
+  prove levels == raised(old levels, distances, radius)
+  prove if radius == 0 { levels == old levels }
+  radius
+}
+
+// Dijkstra's algorithm, partway through. No settled node is farther than `radius`, and no other is
+// nearer. Most nodes are as far away as the one that led to them, and those skip the heap.
+type Search {
+  distances: List<Int>,
+  is_settled: List<Bool>,
+  radius: Int = 0,
+  at_radius: List<Size> = [],
+  beyond: Frontier = Frontier.new(),
+}
+
+const unreached = Int.max_value()
+
+// Searches backward from all the deficits until it has found every excess, and returns the
+// distances and how far it got.
+fn measure_distances(network: Residual, levels: [Int]) -> (List<Int>, Int) {
+  proved require is_feasible(network, levels),
+    levels.is_empty() or cost(network.layout.links, levels) < unreached
+  claim never panics
+  claim terminates
+  claim is_measured(network, levels, result.0, result.1),
+    reaches_an_excess(network.excess, result.0, result.1)
+  claim if result.1 == 0 and surplus(network.excess) > 0 { not network.is_stuck_on(levels) }
+
+  var search = Search.from_deficits(network.excess)
+  var unfound = network.excess.count(excess => excess > 0)
+  spec var unfound_excess = network.excess
+  while unfound > 0 {
+    invariant search.is_ordered(network.excess), search.is_queued(-1)
+    invariant search.has_relaxed(network, levels, -1, 0),
+      search.is_inside_every_cut(network, levels)
+    invariant reaches_an_excess(network.excess, search.distances, search.radius)
+    invariant unfound == unfound_excess.count(excess => excess > 0),
+      unfound_excess.size == levels.size
+    invariant every node, excess in unfound_excess {
+      excess == if search.is_settled[node] { 0 } else { network.excess[node] }
+    }
+
+    decreases search.is_settled.count(is_settled => not is_settled)
+
+    // If nothing were left to visit, the excesses could rise by more than there is cost to save.
+    proof exhaustion_is_impossible(search, network, levels)
+    node = search.nearest_unsettled()
+    search.settle(network, levels, node)
+    if network.excess[node] > 0 { unfound -= 1 }
+    spec unfound_excess = unfound_excess.with_item_at(node, 0)
+  }
+
+  prove every node, excess in network.excess { excess <= 0 or search.is_settled[node] }
+  proof if search.radius == 0 and surplus(network.excess) > 0 {
+    found_excess_is_not_stuck(search, network, levels)
+  }
+
+  proof settled_is_measured(search, network, levels, search.radius)
+  (take search.distances, search.radius)
+}
+
+fn Search.from_deficits(excesses: [Int]) -> Search {
+  claim never panics
+  claim result.is_ordered(excesses), result.is_queued(-1), result.radius == 0
+  claim every node, excess in excesses {
+    not result.is_settled[node] and (result.distances[node] == 0) == (excess < 0)
+  }
+
+  var search = Search {
+    distances: excesses.map(excess => if excess < 0 { 0 } else { unreached }),
+    is_settled: List.filled(excesses.size, false),
+  }
+
+  for node, excess in excesses {
+    invariant every queued in search.at_radius { queued < node and excesses[queued] < 0 }
+    invariant every done in 0..node {
+      excesses[done] >= 0 or any queued in search.at_radius { queued == done }
+    }
+
+    if excess < 0 { search.at_radius.push(node) }
+  }
+
+  search
+}
+
+// Takes the next node to settle off its queue, and moves the radius out to it.
+inline fn Search.nearest_unsettled(edit self) -> Size {
+  proved require @is_split(), @is_queued(-1), not @is_exhausted()
+  claim never panics
+  claim terminates
+  claim @is_split(), @is_queued(result)
+  claim result < @distances.size and not @is_settled[result] and @distances[result] == @radius
+
+  while @at_radius.pop() is some(node) {
+    invariant @is_queued(-1)
+
+    if not @is_settled[node] { return node }
+  }
+
+  loop {
+    invariant @is_queued(-1)
+    decreases @beyond.visits().size
+
+    visit = @beyond.pop() else never
+    if not @is_settled[visit.node] {
+      @radius = visit.distance
+      return visit.node
+    }
+  }
+}
+
+inline fn Search.settle(edit self, network: Residual, levels: [Int], node: Size) {
+  proved require is_feasible(network, levels), @is_ordered(network.excess), @is_queued(node)
+  proved require @has_relaxed(network, levels, -1, 0), @is_inside_every_cut(network, levels)
+  proved require node < @distances.size and not @is_settled[node] and @distances[node] == @radius
+  claim never panics
+  claim @is_ordered(network.excess), @is_queued(-1)
+  claim @has_relaxed(network, levels, -1, 0), @is_inside_every_cut(network, levels)
+  claim @is_settled == (old @is_settled).with_item_at(node, true), @distances[node] == @radius
+
+  @is_settled[node] = true
+  proof residual.arcs_are_sound(network)
+  for position in network.starts[node]..network.starts[node + 1] {
+    invariant @is_ordered(network.excess), @is_queued(-1), @distances[node] == @radius
+    invariant @has_relaxed(network, levels, node, position), @is_inside_every_cut(network, levels)
+
+    proof residual.arc_leaves(network, node, position)
+    proof residual.slack_is_not_negative(network, levels, position)
+    arc = network.arcs[position]
+    if not arc.twin_has_room() { continue }
+
+    // This is wide because the proof only bounds the levels by the total weight.
+    distance = i128(@radius) + (levels[node] - levels[arc.target]) + arc.rise
+    if distance >= @distances[arc.target] { continue }
+
+    prove if distance == 0 { network.is_tight(levels, position) }
+    @distances[arc.target] = Int(distance)
+    if distance == @radius {
+      @at_radius.push(arc.target)
+    } else {
+      @beyond.push(arc.target, Int(distance))
+    }
+  }
 }

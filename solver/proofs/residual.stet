@@ -105,6 +105,66 @@ pub proof fn arc_leaves(network: Residual, node: Int, position: Int) {
   arc_is_sound(network, position)
 }
 
+pub proof fn excess_is_inflow(network: Residual) {
+  claim every node, amount in network.excess {
+    amount == inflow(network.layout.links, network.flows, network.layout.links.size, node)
+  }
+
+  unfold is_excess_of(network.layout.links, network.flows, network.excess)
+}
+
+pub proof fn flows_are_in_backward_arcs(network: Residual) {
+  require network.layout.is_whole()
+  claim network.flows.size == network.layout.backward.size
+    and every index, position in network.layout.backward {
+      0 <= position < network.arcs.size and network.arcs[position].room == network.flows[index]
+    }
+
+  unfold are_arcs_of(network.layout, network.flows, network.starts, network.arcs)
+}
+
+// The twin of the arc at this position has no room, or else climbs at least its rise.
+pub spec fn Residual.allows(self, levels: [Int], position: Int) -> Bool {
+  arc = @arcs.get(position) else return true
+  not arc.twin_has_room()
+    or (levels.get(@layout.source(position)) else 0) - (levels.get(arc.target) else 0) + arc.rise
+      >= 0
+}
+
+pub proof fn slack_is_not_negative(network: Residual, levels: [Int], position: Int) {
+  require duality.agrees(network.layout.links, network.flows, levels)
+  claim network.allows(levels, position)
+
+  unfold are_arcs_of(network.layout, network.flows, network.starts, network.arcs)
+  unfold network.layout.source(position)
+}
+
+pub proof fn allowed_levels_agree(network: Residual, levels: [Int]) {
+  require network.layout.is_whole(),
+    every position in 0..network.arcs.size { network.allows(levels, position) }
+  claim duality.agrees(network.layout.links, network.flows, levels)
+
+  whole = network.layout
+  unfold are_arcs_of(whole, network.flows, network.starts, network.arcs)
+  prove every index, link in whole.links {
+    duality.link_agrees(link, network.flows[index], levels)
+  } by {
+    unfold whole.source(whole.forward[index])
+    unfold whole.source(whole.backward[index])
+    prove network.allows(levels, whole.forward[index]),
+      network.allows(levels, whole.backward[index])
+  }
+}
+
+// A tight link agrees with the levels whatever its flow is.
+pub proof fn tight_flows_agree(tight: Residual, levels: [Int]) {
+  require has_only_tight(tight.layout, levels),
+    duality.agrees(tight.layout.links, tight.layout.idle, levels)
+  claim duality.agrees(tight.layout.links, tight.flows, levels)
+
+  unfold are_arcs_of(tight.layout, tight.flows, tight.starts, tight.arcs)
+}
+
 pub proof fn cut_shows_stuck(network: Residual, cut: [Bool]) {
   require network.is_cut(cut)
   claim network.is_stuck()
