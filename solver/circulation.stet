@@ -1,6 +1,7 @@
 // Solves a circulation problem, and picks the lowest of the levels that go with its answer.
 
 import graph
+import ./components as strong { Components }
 import ./duality { Link, max_size }
 import ./primal_dual { Solution }
 
@@ -9,11 +10,10 @@ pub fn solve(node_count: Size, links: [Link]) -> Solution {
   require node_count <= max_size, 2 * links.size <= max_size
 
   ends = links.map(link => (Int(link.from), Int(link.to)))
-  directed = graph.Graph.from_edges(node_count, ends) else panic("links join existing nodes")
   both_ways = graph.Network.undirected(node_count, ends) else panic("links join existing nodes")
 
   // Flow can't circulate between components, so only the links inside them need the slow part.
-  components = directed.strongly_connected_components()
+  components = strong.of_links(node_count, links)
   var inner = List<Size>()
   for index, link in links {
     if components.labels[link.from] == components.labels[link.to] { inner.push(index) }
@@ -38,11 +38,11 @@ fn lowest_levels(
   links: [Link],
   flows: [Int],
   both_ways: graph.Network,
-  components: graph.Components,
+  components: Components,
   guide: [Int],
 ) -> List<Int> {
   var levels = List.filled(guide.size, 0), waiting = Heap<Visit>()
-  for component in reverse 0..components.count {
+  for component in 0..components.count() {
     for node in components.members(component) {
       waiting.push(Visit { drop: guide[node] - levels[node], node }, drops_less)
     }
