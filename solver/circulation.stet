@@ -1,73 +1,72 @@
 // Solves a circulation problem, and picks the lowest of the levels that go with its answer.
 
-import graph
-import ./components as strong { Components }
-import ./duality { Link, max_size }
+import ./components as strong
+import ./duality { Link, circulates, inflow }
+import ./lowest { guides, is_inner, is_lowest }
 import ./primal_dual { Solution }
 
-// No level in the result is negative, and no other solution like that has any node lower.
 pub fn solve(node_count: Size, links: [Link]) -> Solution {
-  require node_count <= max_size, 2 * links.size <= max_size
-
-  ends = links.map(link => (Int(link.from), Int(link.to)))
-  both_ways = graph.Network.undirected(node_count, ends) else panic("links join existing nodes")
+  proved require duality.is_solvable(node_count, links)
+  claim never panics
+  claim terminates
+  claim result.solves(node_count, links), is_lowest(links, result.flows, result.levels)
 
   // Flow can't circulate between components, so only the links inside them need the slow part.
   components = strong.of_links(node_count, links)
-  var inner = List<Size>()
-  for index, link in links {
-    if components.labels[link.from] == components.labels[link.to] { inner.push(index) }
-  }
+  inner = links.filter(link => components.labels[link.from] == components.labels[link.to])
+  prove inner == links.filter(link => is_inner(link, components.labels))
+  proof inner_links_cost_less(links, components.labels)
+  within = primal_dual.solve(node_count, inner)
 
-  within = primal_dual.solve(node_count, inner.map(index => links[index]))
-  var flows = List.filled(links.size, 0)
-  for position, index in inner { flows[index] = within.flows[position] }
-
-  levels = lowest_levels(links, flows, both_ways, components, within.levels)
+  flows = all_flows(links, components.labels, within)
+  levels = lowest.agreeing_levels(links, flows, components, within.levels)
   Solution { flows, levels }
 }
 
-data Visit { drop: Int, node: u32 }
+// Gives the inner links their flows, and the others none.
+fn all_flows(links: [Link], labels: [u32], within: Solution) -> List<Int> {
+  spec inner = links.filter(link => is_inner(link, labels))
 
-fn drops_less(a: Visit, b: Visit) -> Bool { a.drop < b.drop }
+  proved require duality.joins(links, labels.size), within.solves(labels.size, inner)
+  claim never panics
+  claim circulates(links, result, labels.size), guides(links, result, labels, within.levels)
 
-// Starts every node at 0, and lifts it only as far as the flows demand. The components go in
-// topological order. Inside one, `guide` already meets the demands, so this can be Dijkstra's
-// algorithm on how far each node drops below its guide, and it settles each node once.
-fn lowest_levels(
-  links: [Link],
-  flows: [Int],
-  both_ways: graph.Network,
-  components: Components,
-  guide: [Int],
-) -> List<Int> {
-  var levels = List.filled(guide.size, 0), waiting = Heap<Visit>()
-  for component in 0..components.count() {
-    for node in components.members(component) {
-      waiting.push(Visit { drop: guide[node] - levels[node], node }, drops_less)
+  var flows = List.filled(links.size, 0), used = 0
+  proof duality.no_flow_circulates(links, flows, links.size)
+  for index, link in links {
+    invariant flows.size == links.size, every later in index..flows.size { flows[later] == 0 }
+    invariant used == links[..index].count(earlier => is_inner(earlier, labels))
+    invariant every done in 0..index {
+      lowest.guides_link(links[done], flows[done], labels, within.levels)
     }
 
-    while waiting.pop(drops_less) is some(Visit { drop, node }) {
-      if drop > guide[node] - levels[node] { continue }
-      for index in both_ways.out_edges(node) {
-        (other, rise) = demand(links[index], flows[index], node) else continue
-        if levels[node] + rise <= levels[other] { continue }
+    invariant every node in 0..labels.size {
+      inflow(links, flows, links.size, node) == inflow(inner, within.flows, used, node)
+    }
 
-        levels[other] = levels[node] + rise
-        if components.labels[other] == component {
-          waiting.push(Visit { drop: guide[other] - levels[other], node: u32(other) }, drops_less)
-        }
-      }
+    if labels[link.from] != labels[link.to] { continue }
+    proof place_among_inner(links, labels, index)
+    spec before = flows
+    flows[index] = within.flows[used]
+    used += 1
+    prove every node in 0..labels.size {
+      inflow(links, flows, links.size, node) == inflow(inner, within.flows, used, node)
+    } by {
+      duality.inflow_after_change(links, before, index, flows[index], links.size, node)
     }
   }
 
-  levels
+  flows
 }
 
-// If a link keeps its other end at least some number of levels above `node`, returns that end and
-// the number.
-fn demand(link: Link, flow: Int, node: Size) -> (Size, Int)? {
-  if link.from == node and flow < link.capacity { return (link.to, link.rise) }
-  if link.to == node and flow > 0 { return (link.from, -link.rise) }
-  none
+proof fn inner_links_cost_less(links: [Link], labels: [u32]) {
+  claim duality.cost(links.filter(link => is_inner(link, labels)), []) <= duality.cost(links, [])
+}
+
+proof fn place_among_inner(links: [Link], labels: [u32], index: Int) {
+  require 0 <= index < links.size, is_inner(links[index], labels)
+
+  spec place = links[..index].count(link => is_inner(link, labels))
+
+  claim links.filter(link => is_inner(link, labels)).get(place) == links[index]
 }

@@ -232,3 +232,8 @@ pub proof fn cost_when_flat(links: [Link], levels: [Int]) {
   require every level in levels { level == 0 }
   claim cost(links, levels) == cost(links, [])
 }
+
+pub proof fn no_flow_circulates(links: [Link], flows: [Int], count: Int) {
+  require every flow in flows { flow == 0 }
+  claim every node: Int { inflow(links, flows, count, node) == 0 }
+}
