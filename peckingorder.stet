@@ -75,6 +75,15 @@ pub fn rank<Node: Key + Copy + Owned>(
     }
   }
 
+  claim if succeeds {
+    every other: Map<Node, Int> {
+      if is_assignment(edges, other, max_levels)
+          and total_penalty_of(edges, other) == result.total_penalty {
+        is_nowhere_above(result.levels, other)
+      }
+    }
+  }
+
   claim if succeeds and max_levels is none and not has_loop(edges) { result.total_penalty == 0 }
   claim if succeeds { lists_offenders(edges, result.levels, result.offenders) }
   claim if succeeds {
@@ -89,6 +98,7 @@ pub fn rank<Node: Key + Copy + Owned>(
   total_weight = add_weights(edges)
 
   (nodes, numbered) = number_nodes(edges)
+  proof weights_match(edges, nodes, numbered)
   best = agony.best_levels(nodes.size, numbered, max_levels)
   levels = with_levels(nodes, best)
   offenders = find_offenders(numbered, best)
@@ -98,7 +108,7 @@ pub fn rank<Node: Key + Copy + Owned>(
   proof loops_match(edges, levels, numbered)
   proof one_level_costs_the_weight(edges, levels, numbered, best, max_levels)
   prove every other: Map<Node, Int> {
-    if is_assignment(edges, other, max_levels) { total_penalty <= total_penalty_of(edges, other) }
+    if is_assignment(edges, other, max_levels) { beats(edges, levels, other) }
   } by {
     beats_by_name(edges, levels, numbered, best, max_levels, other)
   }
@@ -145,7 +155,7 @@ fn number_nodes<Node: Key + Copy + Owned>(
   edges: [Edge<Node>],
 ) -> (Map<Node, Int>, List<agony.Edge>) {
   claim is_numbering(edges, result.0, result.1)
-  claim has_keys(result.0, named_nodes(edges))
+  claim has_keys(result.0, named_nodes(edges)), result.0.size <= 2 * edges.size
 
   var nodes = Map<Node, Int>(), numbered = List<agony.Edge>()
   for index, edge in edges {
@@ -248,6 +258,13 @@ pub spec fn is_assignment<Node: Key + Owned>(
     and every _, level in levels {
       level >= 0 and if max_levels is some(limit) { level < limit } else { true }
     }
+}
+
+pub spec fn is_nowhere_above<Node: Key + Owned>(
+  levels: Map<Node, Int>,
+  other: Map<Node, Int>,
+) -> Bool {
+  every node, level in levels { level <= (other.get(node) else 0) }
 }
 
 // How many levels an edge falls. It's negative if the edge climbs.

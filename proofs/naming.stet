@@ -52,6 +52,25 @@ proof fn totals_match<Node: Key + Owned>(
   claim total_penalty_of(edges, by_name) == agony.total(numbered, by_number)
 }
 
+proof fn weights_match<Node: Key + Owned>(
+  edges: [Edge<Node>],
+  nodes: Map<Node, Int>,
+  numbered: [agony.Edge],
+) {
+  require is_numbering(edges, nodes, numbered)
+  claim numbered.sum(edge => edge.weight) == edges.sum(edge => edge.weight)
+}
+
+// The levels cost less than the others, or else cost the same and have no node higher.
+spec fn beats<Node: Key + Owned>(
+  edges: [Edge<Node>],
+  levels: Map<Node, Int>,
+  other: Map<Node, Int>,
+) -> Bool {
+  saving = total_penalty_of(edges, other) - total_penalty_of(edges, levels)
+  saving > 0 or (saving == 0 and is_nowhere_above(levels, other))
+}
+
 proof fn beats_by_name<Node: Key + Copy + Owned>(
   edges: [Edge<Node>],
   nodes: Map<Node, Int>,
@@ -62,7 +81,10 @@ proof fn beats_by_name<Node: Key + Copy + Owned>(
 ) {
   require is_numbering(edges, nodes, numbered), best.size == nodes.size, (max_levels else 1) >= 1
   require agony.is_best(numbered, best, max_levels), is_assignment(edges, other, max_levels)
-  claim agony.total(numbered, best) <= total_penalty_of(edges, other)
+  require agony.wins_ties(numbered, best, max_levels),
+    total_penalty_of(edges, nodes) == agony.total(numbered, best)
+  require every number, level in best { nodes.value_at(number) == level }
+  claim beats(edges, nodes, other)
 
   by_number = nodes.keys().map(node => other.get(node) else 0)
   totals_match(edges, nodes, numbered, other, by_number)

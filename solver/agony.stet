@@ -1,9 +1,10 @@
 // Minimizes agony on a graph whose nodes are numbered, by way of its dual, a circulation problem.
 
-part certificate, loops
+part certificate, loops, proofs/agony
 
 import ./circulation
-import ./duality { Link }
+import ./duality { Link, cost }
+import ./lowest
 import ./primal_dual { Solution }
 
 pub data Edge { from: Size, to: Size, weight: Int } where weight >= 0
@@ -18,10 +19,10 @@ pub const max_total_weight = unbreakable - 1
 
 // Returns the lowest levels that have the least agony.
 pub fn best_levels(node_count: Size, edges: [Edge], max_levels: Int?) -> List<Int> {
-  require (max_levels else 1) >= 1
+  proved require is_rankable(node_count, edges, max_levels)
   claim result.size == node_count and is_within(result, max_levels)
   claim every level in result { level >= 0 }
-  claim is_best(edges, result, max_levels)
+  claim is_best(edges, result, max_levels), wins_ties(edges, result, max_levels)
   claim if max_levels is none and total(edges, result) > 0 { has_loop(edges) }
 
   // The solver isn't proved, so its answer only leaves here if its flows show that it's the best.
@@ -47,24 +48,76 @@ pub fn best_levels(node_count: Size, edges: [Edge], max_levels: Int?) -> List<In
 
 // Returns a level for each node, and a flow for each edge.
 fn solve(node_count: Size, edges: [Edge], max_levels: Int?) -> Solution {
-  var links =
-    edges.map(edge => Link { from: edge.from, to: edge.to, capacity: edge.weight, rise: 1 })
+  proved require is_rankable(node_count, edges, max_levels)
+  claim never panics
+  claim terminates
+  claim is_answer(node_count, edges, result.levels, max_levels)
+  claim if max_levels is none { result.solves(node_count, links_of(edges)) }
+
+  var links = edges.map(edge => link_of(edge))
 
   // The lowest levels leave none empty, so a limit of one for each node can't matter.
   limit = max_levels else node_count
-  if limit >= node_count { return circulation.solve(node_count, links) }
+  if limit >= node_count {
+    proof flat_costs_the_weight(edges, [])
+    solution = circulation.solve(node_count, links)
+    proof unlimited_answer(node_count, edges, solution, max_levels)
+    return solution
+  }
 
-  // An extra node marks level 0. No node may be below it, or `limit` levels above it.
-  ground = node_count
-  for node in 0..node_count {
+  bounds = limit_links(node_count, limit)
+  proof flat_costs_the_weight(edges, bounds)
+  links.extend(bounds)
+  var solution = circulation.solve(node_count + 1, links)
+  proof limited_answer(node_count, edges, bounds, solution, limit)
+  solution.levels.truncate(node_count)
+  solution.flows.truncate(edges.size)
+  solution
+}
+
+fn link_of(edge: Edge) -> Link {
+  Link { from: edge.from, to: edge.to, capacity: edge.weight, rise: 1 }
+}
+
+// An extra node marks level 0. No node before it may be below it, or `limit` levels above it.
+fn limit_links(ground: Size, limit: Int) -> List<Link> {
+  proved require 1 <= limit <= ground <= duality.max_size
+  claim never panics
+  claim result.size == 2 * ground, enforces_limit(result, ground, limit)
+
+  var links = List<Link>()
+  for node in 0..ground {
+    invariant links.size == 2 * node, every link in links { is_bound(link, ground, limit) }
+    invariant every done in 0..node { is_bounded(links, done) }
+
     links.push(Link { from: ground, to: node, capacity: unbreakable, rise: 0 })
     links.push(Link { from: node, to: ground, capacity: unbreakable, rise: 1 - limit })
   }
 
-  var solution = circulation.solve(node_count + 1, links)
-  solution.levels.truncate(node_count)
-  solution.flows.truncate(edges.size)
-  solution
+  links
+}
+
+pub spec fn is_rankable(node_count: Int, edges: [Edge], max_levels: Int?) -> Bool {
+  (max_levels else 1) >= 1
+    and edges.size <= max_edges
+    and node_count <= 2 * max_edges
+    and (every edge in edges { edge.from < node_count and edge.to < node_count })
+    and edges.sum(edge => edge.weight) <= max_total_weight
+}
+
+// No other levels that do as well have any node lower, unless they go below 0.
+pub spec fn wins_ties(edges: [Edge], levels: [Int], max_levels: Int?) -> Bool {
+  every other: List<Int> {
+    if other.size == levels.size and is_within(other, max_levels) { wins_tie(edges, levels, other) }
+  }
+}
+
+pub spec fn wins_tie(edges: [Edge], levels: [Int], other: [Int]) -> Bool {
+  if (every level in other { level >= 0 }) and total(edges, other) <= total(edges, levels) {
+    every node, level in levels { level <= (other.get(node) else 0) }
+  } else {
+    true
+  }
 }
 
 // No other levels within the limit have a lower total penalty.

@@ -237,3 +237,11 @@ pub proof fn no_flow_circulates(links: [Link], flows: [Int], count: Int) {
   require every flow in flows { flow == 0 }
   claim every node: Int { inflow(links, flows, count, node) == 0 }
 }
+
+pub proof fn short_link_costs_its_capacity(links: [Link], index: Int, levels: [Int]) {
+  require 0 <= index < links.size
+  claim climb(links[index], levels) >= links[index].rise
+    or cost(links, levels) >= links[index].capacity
+
+  cost_of_one_more(links, index, levels)
+}

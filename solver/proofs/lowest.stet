@@ -112,3 +112,12 @@ proof fn lifting_stays_lowest(
   unfold is_lowest(links, flows, levels)
   unfold is_lowest(links, flows, levels.with_item_at(lifted, levels[node] + rise))
 }
+
+pub proof fn is_no_higher(links: [Link], flows: [Int], levels: [Int], other: [Int], node: Int) {
+  require is_lowest(links, flows, levels), agrees(links, flows, other)
+  require other.size == levels.size, 0 <= node < levels.size <= max_size
+  require every level in other { 0 <= level <= Int.max_value() }
+  claim levels[node] <= other[node]
+
+  unfold is_lowest(links, flows, levels)
+}
