@@ -59,6 +59,8 @@ pub fn rank<Node: Key + Copy + Owned>(
   edges: [Edge<Node>],
   max_levels: Int? = none,
 ) -> Hierarchy<Node> fails Problem {
+  claim never panics
+  claim terminates
   claim succeeds == is_rankable(edges, max_levels)
   claim if fails problem { is_first_problem(edges, max_levels, problem) }
   claim if succeeds { is_assignment(edges, result.levels, max_levels) }
@@ -101,12 +103,12 @@ pub fn rank<Node: Key + Copy + Owned>(
   proof weights_match(edges, nodes, numbered)
   best = agony.best_levels(nodes.size, numbered, max_levels)
   levels = with_levels(nodes, best)
+  proof one_level_costs_the_weight(edges, levels, numbered, best, max_levels)
   offenders = find_offenders(numbered, best)
   total_penalty = offenders.sum(offender => offender.penalty)
 
   proof totals_match(edges, levels, numbered, levels, best)
   proof loops_match(edges, levels, numbered)
-  proof one_level_costs_the_weight(edges, levels, numbered, best, max_levels)
   prove every other: Map<Node, Int> {
     if is_assignment(edges, other, max_levels) { beats(edges, levels, other) }
   } by {
@@ -122,6 +124,7 @@ pub fn Hierarchy.score(self) -> F64 {
   // `rank` is proved to return totals like these.
   spec is_ranked = 0 <= @total_penalty <= @total_weight
 
+  claim never panics
   claim if is_ranked { 0.0 <= result <= 1.0 }
   claim if @total_penalty == 0 { result == 1.0 }
   claim if is_ranked {
@@ -132,7 +135,11 @@ pub fn Hierarchy.score(self) -> F64 {
     (result - (1.0 - F64(@total_penalty) / F64(@total_weight))).abs() <= 1e-14
   }
 
-  if @total_penalty == 0 { 1.0 } else { F64(@total_weight - @total_penalty) / F64(@total_weight) }
+  if @total_penalty == 0 {
+    1.0
+  } else {
+    F64(i128(@total_weight) - @total_penalty) / F64(@total_weight)
+  }
 }
 
 fn add_weights<Node: Owned>(edges: [Edge<Node>]) -> Int fails Problem {
@@ -154,6 +161,8 @@ fn add_weights<Node: Owned>(edges: [Edge<Node>]) -> Int fails Problem {
 fn number_nodes<Node: Key + Copy + Owned>(
   edges: [Edge<Node>],
 ) -> (Map<Node, Int>, List<agony.Edge>) {
+  proved require edges.size <= max_edges, has_fit_weights(edges)
+  claim never panics
   claim is_numbering(edges, result.0, result.1)
   claim has_keys(result.0, named_nodes(edges)), result.0.size <= 2 * edges.size
 
@@ -183,7 +192,12 @@ fn with_levels<Node: Key + Owned>(take nodes: Map<Node, Int>, levels: [Int]) -> 
 }
 
 fn find_offenders(edges: [agony.Edge], levels: [Int]) -> List<Offender> {
+  proved require every edge in edges { edge.from < levels.size and edge.to < levels.size }
+  proved require every level in levels { 0 <= level < levels.size }
+  proved require agony.total(edges, levels) <= max_total_weight
+  claim never panics
   claim lists_numbered_offenders(edges, edges.size, levels, result)
+  claim every offender in result { offender.penalty >= 0 }
   claim result.sum(offender => offender.penalty) == agony.total(edges, levels)
 
   var offenders = List<Offender>()

@@ -1,5 +1,5 @@
 // Times `rank` on large graphs of several shapes. Its argument is the number of edges, which is a
-// million by default. `rank` checks its own answers, so this also tests the solver at that size.
+// million by default.
 import peckingorder { Edge }
 import random
 

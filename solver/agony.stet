@@ -1,6 +1,10 @@
 // Minimizes agony on a graph whose nodes are numbered, by way of its dual, a circulation problem.
 
-part certificate, loops, proofs/agony
+// This covers the whole solver. It's not in peckingorder.stet, where it would stop the release of a
+// program whose nodes are of a recursive type, since comparing those can run out of stack.
+must not panic
+
+part proofs/agony, proofs/loops
 
 import ./circulation
 import ./duality { Link, cost }
@@ -20,39 +24,12 @@ pub const max_total_weight = unbreakable - 1
 // Returns the lowest levels that have the least agony.
 pub fn best_levels(node_count: Size, edges: [Edge], max_levels: Int?) -> List<Int> {
   proved require is_rankable(node_count, edges, max_levels)
-  claim result.size == node_count and is_within(result, max_levels)
-  claim every level in result { level >= 0 }
-  claim is_best(edges, result, max_levels), wins_ties(edges, result, max_levels)
-  claim if max_levels is none and total(edges, result) > 0 { has_loop(edges) }
-
-  // The solver isn't proved, so its answer only leaves here if its flows show that it's the best.
-  Solution { flows, levels } = solve(node_count, edges, max_levels)
-  if levels.size != node_count or not check(edges, flows, levels, max_levels) {
-    panic("the solver's answer failed its check")
-  }
-
-  prove every other: List<Int> {
-    if other.size == node_count and is_within(other, max_levels) {
-      total(edges, levels) <= total(edges, other)
-    }
-  } by {
-    certified_is_best(edges, flows, levels, max_levels, other)
-  }
-
-  prove if max_levels is none and total(edges, levels) > 0 { has_loop(edges) } by {
-    penalty_needs_a_loop(edges, flows, levels)
-  }
-
-  levels
-}
-
-// Returns a level for each node, and a flow for each edge.
-fn solve(node_count: Size, edges: [Edge], max_levels: Int?) -> Solution {
-  proved require is_rankable(node_count, edges, max_levels)
   claim never panics
   claim terminates
-  claim is_answer(node_count, edges, result.levels, max_levels)
-  claim if max_levels is none { result.solves(node_count, links_of(edges)) }
+  claim result.size == node_count and is_within(result, max_levels)
+  claim every level in result { 0 <= level < node_count }
+  claim is_best(edges, result, max_levels), wins_ties(edges, result, max_levels)
+  claim if max_levels is none and total(edges, result) > 0 { has_loop(edges) }
 
   var links = edges.map(edge => link_of(edge))
 
@@ -62,7 +39,8 @@ fn solve(node_count: Size, edges: [Edge], max_levels: Int?) -> Solution {
     proof flat_costs_the_weight(edges, [])
     solution = circulation.solve(node_count, links)
     proof unlimited_answer(node_count, edges, solution, max_levels)
-    return solution
+    proof penalty_needs_a_loop(edges, solution.flows, solution.levels)
+    return take solution.levels
   }
 
   bounds = limit_links(node_count, limit)
@@ -71,8 +49,7 @@ fn solve(node_count: Size, edges: [Edge], max_levels: Int?) -> Solution {
   var solution = circulation.solve(node_count + 1, links)
   proof limited_answer(node_count, edges, bounds, solution, limit)
   solution.levels.truncate(node_count)
-  solution.flows.truncate(edges.size)
-  solution
+  take solution.levels
 }
 
 fn link_of(edge: Edge) -> Link {

@@ -60,17 +60,3 @@ test "it does so on every graph of three nodes, with light weights and with the 
 test "the heaviest edge doesn't break the limit" {
   expect best_levels(2, [Edge { from: 0, to: 1, weight: max_total_weight }], 1) == [0, 0]
 }
-
-test "the check turns down wrong levels, and evidence that doesn't hold" {
-  pair = [Edge { from: 0, to: 1, weight: 3 }, Edge { from: 1, to: 0, weight: 1 }]
-  expect check(pair, [1, 1], [0, 1], none)
-  expect not check(pair, [1, 1], [0, 0], none)  // The heavy edge offends, and isn't full.
-  expect not check(pair, [1, 1], [0, 2], none)  // It skips a level, and isn't empty.
-  expect not check(pair, [3, 3], [0, 0], none)  // The light edge carries too much.
-  expect not check(pair, [1], [0, 1], none)
-
-  // Flow can only end on a node that the limit holds down.
-  expect check(pair, [3, 1], [0, 0], 1)
-  expect not check(pair, [3, 1], [0, 0], each(none, 2))
-  expect not check(pair, [1, 1], [0, 1], 1)
-}

@@ -196,6 +196,9 @@ fn first_excess(node_count: Size, links: [Link]) -> List<Int> {
 pub inline fn Residual.node_count(self) -> Size { @excess.size }
 
 pub inline fn Residual.arcs_from(self, node: Size) -> [Arc] {
+  proved require node < @node_count()
+  claim never panics
+
   @arcs[@starts[node]..@starts[node + 1]]
 }
 

@@ -4,7 +4,7 @@ part of agony
 
 spec fn is_answer(node_count: Int, edges: [Edge], levels: [Int], max_levels: Int?) -> Bool {
   levels.size == node_count
-    and (every level in levels { level >= 0 })
+    and (every level in levels { 0 <= level < node_count })
     and is_within(levels, max_levels)
     and is_best(edges, levels, max_levels)
     and wins_ties(edges, levels, max_levels)
@@ -131,7 +131,7 @@ proof fn limited_answer(
   solution: Solution,
   limit: Int,
 ) {
-  require ground >= 0, is_rankable(ground, edges, limit), enforces_limit(bounds, ground, limit)
+  require limit <= ground, is_rankable(ground, edges, limit), enforces_limit(bounds, ground, limit)
   require is_lowest_solution(ground + 1, links_of(edges) + bounds, solution)
   claim is_answer(ground, edges, solution.levels[..ground], limit)
 
@@ -155,7 +155,7 @@ proof fn solution_keeps_limit(
   solution: Solution,
   limit: Int,
 ) {
-  require ground >= 0, is_rankable(ground, edges, limit), enforces_limit(bounds, ground, limit)
+  require limit <= ground, is_rankable(ground, edges, limit), enforces_limit(bounds, ground, limit)
   require is_lowest_solution(ground + 1, links_of(edges) + bounds, solution)
   claim solution.levels[ground] == 0, is_within(solution.levels[..ground], limit)
 

@@ -5,9 +5,15 @@
 
 part of agony
 
+spec fn is_solved(edges: [Edge], flows: [Int], levels: [Int]) -> Bool {
+  duality.joins(links_of(edges), levels.size)
+    and duality.circulates(links_of(edges), flows, levels.size)
+    and duality.agrees(links_of(edges), flows, levels)
+}
+
 proof fn penalty_needs_a_loop(edges: [Edge], flows: [Int], levels: [Int]) {
-  require is_certified(edges, flows, levels, none), total(edges, levels) > 0
-  claim has_loop(edges)
+  require is_solved(edges, flows, levels)
+  claim if total(edges, levels) > 0 { has_loop(edges) }
 
   if edges.find_where(edge => penalty(edge, levels) > 0) is some(first) {
     follow_flow(edges, flows, levels, [first])
@@ -15,7 +21,7 @@ proof fn penalty_needs_a_loop(edges: [Edge], flows: [Int], levels: [Int]) {
 }
 
 proof fn follow_flow(edges: [Edge], flows: [Int], levels: [Int], steps: [Int]) {
-  require is_certified(edges, flows, levels, none)
+  require is_solved(edges, flows, levels)
   require is_walk(edges, steps), steps.all_distinct(step => step), flows[steps[steps.size - 1]] > 0
   claim has_loop(edges)
   decreases edges.size - steps.size
@@ -55,7 +61,7 @@ proof fn dead_end_has_excess(edges: [Edge], flows: [Int], count: Int, way_in: In
   require flows.size == edges.size, 0 <= count <= edges.size, 0 <= way_in < edges.size
   require every flow in flows { flow >= 0 }
   require way_out(edges, flows, count, edges[way_in].to) < 0
-  claim excess(edges, flows, count, edges[way_in].to)
+  claim duality.inflow(links_of(edges), flows, count, edges[way_in].to)
     >= if way_in < count { flows[way_in] } else { 0 }
   decreases count
 

@@ -1,0 +1,32 @@
+#!/bin/sh
+# A program that adds this package has some of its proofs checked again. That mustn't stop one whose
+# nodes aren't the Ints or Texts that `rank` is proved for.
+set -e
+
+package=$PWD
+work=$(mktemp -d)
+trap 'rm -rf "$work"' EXIT
+cd "$work"
+stet new . tool empty
+stet add "$package" local/peckingorder
+
+cat > src/main.stet <<'END'
+import local/peckingorder { Edge }
+
+type Tree = leaf | node(List<Tree>)
+data Hen { name: Text, coop: u8 }
+
+fn level_above<Node: Key + Copy + Owned>(from: Node, to: Node) -> Int {
+  peckingorder.rank([Edge<Node> { from, to }]).levels[to]
+}
+
+fn main() {
+  trees = level_above(Tree.leaf, Tree.node([]))
+  hens = level_above(Hen { name: "Dot", coop: 1 }, Hen { name: "Dot", coop: 2 })
+  pairs = level_above((1, true), (1, false))
+  Console.print("{trees} {hens} {pairs}")
+}
+END
+
+stet release
+test "$(out/main)" = "1 1 1"
