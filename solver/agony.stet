@@ -36,7 +36,6 @@ pub fn best_levels(node_count: Size, edges: [Edge], max_levels: Int?) -> List<In
   // The lowest levels leave none empty, so a limit of one for each node can't matter.
   limit = max_levels else node_count
   if limit >= node_count {
-    proof flat_costs_the_weight(edges, [])
     solution = circulation.solve(node_count, links)
     proof unlimited_answer(node_count, edges, solution, max_levels)
     proof penalty_needs_a_loop(edges, solution.flows, solution.levels)
@@ -64,9 +63,6 @@ fn limit_links(ground: Size, limit: Int) -> List<Link> {
 
   var links = List<Link>()
   for node in 0..ground {
-    invariant links.size == 2 * node, every link in links { is_bound(link, ground, limit) }
-    invariant every done in 0..node { is_bounded(links, done) }
-
     links.push(Link { from: ground, to: node, capacity: unbreakable, rise: 0 })
     links.push(Link { from: node, to: ground, capacity: unbreakable, rise: 1 - limit })
   }

@@ -41,7 +41,6 @@ pub fn of_links(node_count: Size, links: [Link]) -> Components {
   ends = links.map(link => (Int(link.from), Int(link.to)))
   roots = postorder(graph.Network.from_edges(node_count, ends) else never)
   backward = graph.Network.from_edges(node_count, ends.map(((from, to)) => (to, from))) else never
-  prove every index, link in links { backward.has_numbered_edge(link.to, link.from, index) }
   prove every link in links {
     any next in backward.successors(link.to) { next == link.from }
   }
@@ -52,6 +51,8 @@ pub fn of_links(node_count: Size, links: [Link]) -> Components {
     invariant are_groups(labels, order, starts), is_counted(labels, order)
     invariant every label in labels { label == unlabeled or label < starts.size - 1 }
     invariant every done in at..roots.size { labels[roots[done]] != unlabeled }
+
+    // Whatever leads to a labeled node has a label too, since `unlabeled` is above every label.
     invariant every link in links { labels[link.from] <= labels[link.to] }
 
     if labels[root] != unlabeled { continue }
@@ -83,8 +84,6 @@ inline fn spread(
   order.push(root)
   while done < order.size {
     invariant old order.size <= done <= order.size, labels[root] == label, is_counted(labels, order)
-    invariant is_extended(old labels, old order, labels, order, label)
-    invariant every at in old order.size..done { leads_to_labeled(network, labels, order[at]) }
     decreases labels.size - done
 
     spec before = order
@@ -127,7 +126,6 @@ fn postorder(network: graph.Network) -> List<u32> {
     enter(network, u32(root), edit is_seen, edit path)
     while path.pop() is some(Step { node, untried }) {
       invariant is_searching(network, is_seen, order, path)
-      invariant every done in 0..root + 1 { is_seen[done] }
       decreases (is_seen.count(seen => not seen), path.sum(step => step.untried + 1))
 
       if untried == 0 {

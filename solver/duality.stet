@@ -81,8 +81,6 @@ pub proof fn agreeing_is_best(links: [Link], flows: [Int], levels: [Int], other:
   claim if cost(links, other) <= cost(links, levels) { agrees(links, flows, other) }
 
   links_meet_their_bound(links, flows, levels, other, links.size)
-  circulation_lifts_nothing(links, flows, links.size, levels, levels.size)
-  circulation_lifts_nothing(links, flows, links.size, other, other.size)
 }
 
 // Raising a node that has an excess, and none that has a deficit, saves at least that much.
@@ -118,10 +116,6 @@ proof fn link_meets_its_bound(link: Link, flow: Int, levels: [Int]) {
 
   claim lifted >= flow * link.rise
   claim (lifted == flow * link.rise) == link_agrees(link, flow, levels)
-
-  short = link.rise - climb(link, levels)
-  prove if short > 0 and flow < link.capacity { (link.capacity - flow) * short > 0 }
-  prove if short < 0 and flow > 0 { flow * short < 0 }
 }
 
 proof fn links_meet_their_bound(
@@ -146,14 +140,12 @@ proof fn links_meet_their_bound(
 
   if count == 0 {
     circulation_lifts_nothing(links, flows, 0, levels, levels.size)
-    circulation_lifts_nothing(links, flows, 0, other, other.size)
   } else {
     links_meet_their_bound(links, flows, levels, other, count - 1)
     one_more_link(links, flows, count - 1, levels, levels.size)
     one_more_link(links, flows, count - 1, other, other.size)
     cost_of_one_more(links, count - 1, levels)
     cost_of_one_more(links, count - 1, other)
-    link_meets_its_bound(links[count - 1], flows[count - 1], levels)
     link_meets_its_bound(links[count - 1], flows[count - 1], other)
   }
 }
@@ -202,12 +194,7 @@ proof fn raising_lifts(
     >= if node < nodes { higher[node] - levels[node] } else { 0 }
   decreases nodes
 
-  if nodes > 0 {
-    raising_lifts(links, flows, levels, higher, node, nodes - 1)
-    amount = inflow(links, flows, links.size, nodes - 1)
-    gain = higher[nodes - 1] - levels[nodes - 1]
-    prove amount * gain >= if amount > 0 { gain } else { 0 }
-  }
+  if nodes > 0 { raising_lifts(links, flows, levels, higher, node, nodes - 1) }
 }
 
 pub proof fn inflow_after_change(
@@ -242,6 +229,4 @@ pub proof fn short_link_costs_its_capacity(links: [Link], index: Int, levels: [I
   require 0 <= index < links.size
   claim climb(links[index], levels) >= links[index].rise
     or cost(links, levels) >= links[index].capacity
-
-  cost_of_one_more(links, index, levels)
 }

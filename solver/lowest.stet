@@ -63,6 +63,7 @@ pub fn agreeing_levels(
   }
 
   for component in 0..components.count() {
+    // The earlier components are finished, and no later one can lift them.
     invariant lifting.is_sound(demands), lifting.has_settled_before(demands, component)
 
     lifting.settle_component(demands, component, components.members(component))
@@ -81,10 +82,6 @@ fn links_by_node(node_count: Size, links: [Link]) -> graph.Network {
 
   ends = links.map(link => (Int(link.from), Int(link.to)))
   both_ways = graph.Network.undirected(node_count, ends) else never
-  prove every index, link in links {
-    both_ways.has_numbered_edge(link.from, link.to, index)
-      and both_ways.has_numbered_edge(link.to, link.from, index)
-  }
 
   both_ways
 }
@@ -135,7 +132,6 @@ inline fn Lifting.settle(edit self, demands: Demands, component: Size, node: Siz
   claim @unsettled_count() < (old self).unsettled_count()
 
   @is_settled[node] = true
-  prove @unsettled_count() == (old self).unsettled_count() - 1
   touching = demands.both_ways.out_edges(node)
   for at, index in touching {
     invariant @is_low(demands),

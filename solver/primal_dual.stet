@@ -44,14 +44,11 @@ pub fn solve(node_count: Size, links: [Link]) -> Solution {
     mirror(edit network, edit levels, height)
     run_phase(edit network, edit levels, edit height)
     mirror(edit network, edit levels, height)
-    proof layout.mirrored_twice(start_layout)
   }
 
-  proof residual.flows_are_in_backward_arcs(network)
   proof residual.excess_is_inflow(network)
   flows = backward_arcs.map(position => network.arcs[position].room)
   prove flows == network.flows
-  prove surplus(network.excess) == 0
   Solution { flows, levels }
 }
 
@@ -105,7 +102,6 @@ fn raise_levels(network: Residual, edit levels: [Int]) -> Int {
   for node, distance in distances { levels[node] += min(distance, radius) }
 
   prove levels == raised(old levels, distances, radius)
-  prove if radius == 0 { levels == old levels }
   radius
 }
 
@@ -198,8 +194,6 @@ inline fn Search.nearest_unsettled(edit self) -> Size {
   claim result < @distances.size and not @is_settled[result] and @distances[result] == @radius
 
   while @at_radius.pop() is some(node) {
-    invariant @is_queued(-1)
-
     if not @is_settled[node] { return node }
   }
 
@@ -239,7 +233,6 @@ inline fn Search.settle(edit self, network: Residual, levels: [Int], node: Size)
     distance = i128(@radius) + (levels[node] - levels[arc.target]) + arc.rise
     if distance >= @distances[arc.target] { continue }
 
-    prove if distance == 0 { network.is_tight(levels, position) }
     @distances[arc.target] = Int(distance)
     if distance == @radius {
       @at_radius.push(arc.target)

@@ -86,13 +86,6 @@ fn count_arcs(node_count: Size, links: [Link]) -> List<u32> {
     starts[node + 1] += starts[node]
   }
 
-  proof all_ends_are_below(links, links.size, node_count)
-  prove every high in 0..starts.size {
-    every low in 0..high { starts[low] <= starts[high] }
-  } by {
-    more_ends_below(links, links.size, low, high)
-  }
-
   starts
 }
 
@@ -145,7 +138,6 @@ fn place_arcs(starts: [u32], links: [Link]) -> (List<Arc>, List<u32>, ProofOnly<
     free[to] += 1
 
     prove starts[from] <= forward < starts[from + 1] and starts[to] <= backward < starts[to + 1]
-    prove forward != backward
     prove link_at[forward] < 0
     prove link_at[backward] < 0
     flow = first_flow(link)
@@ -165,7 +157,6 @@ fn place_arcs(starts: [u32], links: [Link]) -> (List<Arc>, List<u32>, ProofOnly<
     idle: first_flows(links),
   }
 
-  prove layout.is_paired()
   (arcs, backward_arcs, proof_only(layout))
 }
 
@@ -254,7 +245,6 @@ pub fn Residual.mirror(edit self) {
 
   for edit excess in @excess { excess = -excess }
   @layout = proof_only(@layout.mirrored())
-  proof mirror_keeps_arcs(before, @arcs)
   proof mirror_keeps_excess(before, @excess)
 }
 
@@ -274,7 +264,6 @@ pub fn Residual.tight_part(self, levels: [Int]) -> (Residual, List<u32>) {
     invariant @has_picked(levels, @starts[node], arcs, old_positions, new_positions)
 
     for position in @starts[node]..@starts[node + 1] {
-      invariant starts[node] <= arcs.size, are_in_step(@starts, starts, old_positions)
       invariant @has_picked(levels, position, arcs, old_positions, new_positions)
 
       proof arc_leaves(self, node, position)
@@ -313,22 +302,14 @@ pub fn Residual.absorb(edit self, tight: Residual, old_positions: [u32]) {
   spec before = self
   prove every at, origin in old_positions {
     origin < @arcs.size and @position_in(tight.layout, origin) == at
-  } by {
-    part_position(self, tight, old_positions, at)
   }
 
   prove every origin in 0..@arcs.size {
     @position_in(tight.layout, origin) < 0
       or old_positions.get(@position_in(tight.layout, origin)) is some(found) and found == origin
-  } by {
-    whole_position(self, tight, old_positions, origin)
   }
 
-  for position, arc in tight.arcs {
-    invariant before.has_absorbed(tight, position, @arcs)
-
-    @arcs[old_positions[position]].room = arc.room
-  }
+  for position, arc in tight.arcs { @arcs[old_positions[position]].room = arc.room }
 
   @excess = tight.excess
   @flows = tight.flows

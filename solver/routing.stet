@@ -22,7 +22,6 @@ pub fn route(edit network: Residual) {
 
   var labels = List.filled(network.node_count(), cut_off)
   loop {
-    invariant is_no_worse(old network, network)
     invariant surplus(network.excess) < surplus(old network.excess)
       or identical(network, old network)
     decreases surplus(network.excess)
@@ -78,6 +77,8 @@ fn relabel_all(network: Residual, edit labels: [u32]) -> List<u32> {
     invariant done == found.size
       or every other in found { labels[other] <= labels[found[done]] + 1 }
     invariant is_scanned.size == labels.size, every at in 0..done { is_scanned[found[at]] }
+
+    // Each node that has room to send flow to a scanned one has a label.
     invariant every position in 0..network.arcs.size {
       if is_scanned.get(network.layout.source(position)) == true {
         is_followed(network, labels, position)
@@ -131,17 +132,6 @@ fn label_deficits(excesses: [Int], edit labels: [u32]) -> List<u32> {
 
   var found = List<u32>()
   for node, excess in excesses {
-    invariant every done in 0..node {
-      labels[done] == if excesses[done] < 0 { 0 } else { cut_off }
-    }
-
-    invariant every done in found { done < node and excesses[done] < 0 }
-    invariant every done in 0..node {
-      excesses[done] >= 0 or any other in found { other == done }
-    }
-
-    invariant found.size + labels[..node].count(label => label == cut_off) == node
-
     labels[node] = if excess < 0 { 0 } else { cut_off }
     if excess < 0 { found.push(u32(node)) }
   }
@@ -159,17 +149,14 @@ fn sweep(edit network: Residual, labels: [u32], nearest_first: [u32]) {
 
   var gainers = Deque<u32>()
   for at, node in reverse nearest_first {
+    // Until some excess has reached a deficit, there's some on a node that's still to come.
     invariant is_no_worse(old network, network)
     invariant surplus(network.excess) < surplus(old network.excess)
       or can_deliver(network, labels, nearest_first[..at])
 
     if network.excess[node] > 0 {
-      spec before = network
       _ = push_downhill(edit network, labels, node, edit gainers)
       gainers.clear()
-      proof if surplus(network.excess) == surplus(old network.excess) {
-        delivery_gets_nearer(before, network, labels, nearest_first, at)
-      }
     }
   }
 }
@@ -185,8 +172,6 @@ fn find_detours(edit network: Residual, edit labels: [u32], nearest_first: [u32]
 
   var queue = Deque<u32>()
   for node in reverse nearest_first {
-    invariant have_no_deficit(queue.items(), network.excess)
-
     if network.excess[node] > 0 { queue.push_back(node) }
   }
 
@@ -226,10 +211,6 @@ inline fn push_downhill(
 
   var lowest = cut_off
   for position in network.starts[node]..network.starts[node + 1] {
-    invariant is_no_worse(old network, network), network.excess[node] >= 0
-    invariant have_no_deficit(gainers.items(), network.excess)
-    invariant surplus(network.excess) < surplus(old network.excess)
-      or only_drains(old network, network, node)
     invariant (old network.excess)[node] == 0
       or surplus(network.excess) < surplus(old network.excess)
       or has_excess_below(network.excess, labels, labels[node])

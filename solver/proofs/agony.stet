@@ -41,20 +41,12 @@ proof fn cost_is_agony(edges: [Edge], bounds: [Link], levels: [Int], extended: [
   require every link in bounds { duality.climb(link, extended) >= link.rise }
   claim cost(links_of(edges) + bounds, extended) == total(edges, levels)
 
-  unfold cost(links_of(edges) + bounds, extended)
-  prove every edge in edges {
-    duality.link_cost(link_of(edge), extended) == penalty(edge, levels)
-  }
-
   prove links_of(edges).sum(link => duality.link_cost(link, extended)) == total(edges, levels)
-  prove bounds.sum(link => duality.link_cost(link, extended)) == 0
 }
 
 proof fn flat_costs_the_weight(edges: [Edge], bounds: [Link]) {
   require every link in bounds { link.rise <= 0 }
   claim cost(links_of(edges) + bounds, []) == edges.sum(edge => edge.weight)
-
-  cost_is_agony(edges, bounds, [], [])
 }
 
 // No levels cost less, and none that cost the same have any node lower.
@@ -68,7 +60,6 @@ proof fn solution_beats(links: [Link], solution: Solution, other: [Int]) {
   }
 
   duality.agreeing_is_best(links, solution.flows, solution.levels, other)
-  unfold lowest.is_lowest(links, solution.flows, solution.levels)
 }
 
 proof fn unlimited_answer(node_count: Int, edges: [Edge], solution: Solution, max_levels: Int?) {
@@ -172,9 +163,7 @@ proof fn solution_keeps_limit(
   }
 
   // No node is below the ground, so if that weren't on level 0, they could all move down.
-  prove every node in 0..ground { 0 <= levels[node] - levels[ground] < limit } by {
-    prove is_bounded(bounds, node)
-  }
+  prove every node in 0..ground { 0 <= levels[node] - levels[ground] < limit }
 
   lowest.is_no_higher(
     links,

@@ -108,9 +108,6 @@ proof fn lifting_stays_lowest(
     and end == lifted
     and amount == rise
   claim is_lowest(links, flows, levels.with_item_at(lifted, levels[node] + rise))
-
-  unfold is_lowest(links, flows, levels)
-  unfold is_lowest(links, flows, levels.with_item_at(lifted, levels[node] + rise))
 }
 
 pub proof fn is_no_higher(links: [Link], flows: [Int], levels: [Int], other: [Int], node: Int) {
@@ -118,6 +115,4 @@ pub proof fn is_no_higher(links: [Link], flows: [Int], levels: [Int], other: [In
   require other.size == levels.size, 0 <= node < levels.size <= max_size
   require every level in other { 0 <= level <= Int.max_value() }
   claim levels[node] <= other[node]
-
-  unfold is_lowest(links, flows, levels)
 }

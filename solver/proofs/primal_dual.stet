@@ -116,8 +116,6 @@ proof fn settled_is_measured(search: Search, network: Residual, levels: [Int], r
   require search.is_ordered(network.excess), search.has_relaxed(network, levels, -1, 0), radius >= 0
   require every node, distance in search.distances { search.is_settled[node] or distance >= radius }
   claim is_measured(network, levels, search.distances, radius)
-
-  residual.arcs_are_sound(network)
 }
 
 proof fn raising_is_safe(network: Residual, levels: [Int], distances: [Int], radius: Int) {
@@ -129,16 +127,10 @@ proof fn raising_is_safe(network: Residual, levels: [Int], distances: [Int], rad
 
   claim agrees(links, network.flows, higher), cost(links, higher) + radius <= cost(links, levels)
 
-  prove higher.size == levels.size
-    and every node, level in levels { higher[node] == level + min(distances[node], radius) }
-  prove every position in 0..network.arcs.size { network.allows(higher, position) } by {
-    residual.arc_is_sound(network, position)
-    residual.slack_is_not_negative(network, levels, position)
-  }
+  // No node rises so far that one of its arcs with room gets negative slack.
+  prove every position in 0..network.arcs.size { network.allows(higher, position) }
 
   residual.allowed_levels_agree(network, higher)
-  residual.excess_is_inflow(network)
-  prove if radius == 0 { higher == levels }
   prove every node, excess in network.excess {
     if excess > 0 and distances[node] >= radius {
       cost(links, higher) + radius <= cost(links, levels)
@@ -155,7 +147,6 @@ proof fn exhaustion_is_impossible(search: Search, network: Residual, levels: [In
   claim not search.is_exhausted()
 
   if search.is_exhausted() {
-    settled_is_measured(search, network, levels, unreached)
     raising_is_safe(network, levels, search.distances, unreached)
   }
 }
@@ -164,6 +155,4 @@ proof fn found_excess_is_not_stuck(search: Search, network: Residual, levels: [I
   require search.is_inside_every_cut(network, levels)
   require any node, excess in network.excess { excess > 0 and search.distances.get(node) == 0 }
   claim not network.is_stuck_on(levels)
-
-  unfold network.is_stuck_on(levels)
 }

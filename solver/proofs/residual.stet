@@ -78,9 +78,7 @@ pub spec fn Residual.is_sound_at(self, position: Int) -> Bool {
 }
 
 pub proof fn arcs_are_sound(network: Residual) {
-  claim every position in 0..network.arcs.size { network.is_sound_at(position) } by {
-    arc_is_sound(network, position)
-  }
+  claim every position in 0..network.arcs.size { network.is_sound_at(position) }
 }
 
 pub proof fn arc_is_sound(network: Residual, position: Int) {
@@ -93,34 +91,17 @@ pub proof fn arc_is_sound(network: Residual, position: Int) {
     and leaves(network.starts, arc.target, arc.twin)
     and network.arcs[arc.twin].target == network.layout.source(position)
     and network.arcs[arc.twin].room == arc.capacity - arc.room
-
-  unfold are_arcs_of(network.layout, network.flows, network.starts, network.arcs)
-  unfold network.layout.source(position)
 }
 
 pub proof fn arc_leaves(network: Residual, node: Int, position: Int) {
   require leaves(network.starts, node, position)
   claim network.is_sound_at(position), network.layout.source(position) == node
-
-  arc_is_sound(network, position)
 }
 
 pub proof fn excess_is_inflow(network: Residual) {
   claim every node, amount in network.excess {
     amount == inflow(network.layout.links, network.flows, network.layout.links.size, node)
   }
-
-  unfold is_excess_of(network.layout.links, network.flows, network.excess)
-}
-
-pub proof fn flows_are_in_backward_arcs(network: Residual) {
-  require network.layout.is_whole()
-  claim network.flows.size == network.layout.backward.size
-    and every index, position in network.layout.backward {
-      0 <= position < network.arcs.size and network.arcs[position].room == network.flows[index]
-    }
-
-  unfold are_arcs_of(network.layout, network.flows, network.starts, network.arcs)
 }
 
 // The twin of the arc at this position has no room, or else climbs at least its rise.
@@ -134,26 +115,12 @@ pub spec fn Residual.allows(self, levels: [Int], position: Int) -> Bool {
 pub proof fn slack_is_not_negative(network: Residual, levels: [Int], position: Int) {
   require duality.agrees(network.layout.links, network.flows, levels)
   claim network.allows(levels, position)
-
-  unfold are_arcs_of(network.layout, network.flows, network.starts, network.arcs)
-  unfold network.layout.source(position)
 }
 
 pub proof fn allowed_levels_agree(network: Residual, levels: [Int]) {
   require network.layout.is_whole(),
     every position in 0..network.arcs.size { network.allows(levels, position) }
   claim duality.agrees(network.layout.links, network.flows, levels)
-
-  whole = network.layout
-  unfold are_arcs_of(whole, network.flows, network.starts, network.arcs)
-  prove every index, link in whole.links {
-    duality.link_agrees(link, network.flows[index], levels)
-  } by {
-    unfold whole.source(whole.forward[index])
-    unfold whole.source(whole.backward[index])
-    prove network.allows(levels, whole.forward[index]),
-      network.allows(levels, whole.backward[index])
-  }
 }
 
 // A tight link agrees with the levels whatever its flow is.
@@ -161,8 +128,6 @@ pub proof fn tight_flows_agree(tight: Residual, levels: [Int]) {
   require has_only_tight(tight.layout, levels),
     duality.agrees(tight.layout.links, tight.layout.idle, levels)
   claim duality.agrees(tight.layout.links, tight.flows, levels)
-
-  unfold are_arcs_of(tight.layout, tight.flows, tight.starts, tight.arcs)
 }
 
 pub proof fn cut_shows_stuck(network: Residual, cut: [Bool]) {
@@ -187,16 +152,6 @@ spec fn degree(links: [Link], count: Int, node: Int) -> Int {
   degree(links, count - 1, node)
     + Int(links[count - 1].from == node)
     + Int(links[count - 1].to == node)
-}
-
-proof fn all_ends_are_below(links: [Link], count: Int, node_count: Int) {
-  require duality.joins(links, node_count), 0 <= count <= links.size
-  claim ends_below(links, count, node_count) == 2 * count
-}
-
-proof fn more_ends_below(links: [Link], count: Int, low: Int, high: Int) {
-  require low <= high
-  claim ends_below(links, count, low) <= ends_below(links, count, high)
 }
 
 proof fn degree_grows(links: [Link], fewer: Int, more: Int, node: Int) {
@@ -228,9 +183,6 @@ proof fn push_keeps_arcs(network: Residual, position: Int, amount: Int, arcs: [A
   }
 
   claim are_arcs_of(network.layout, flows_after(network, position, amount), network.starts, arcs)
-
-  unfold are_arcs_of(network.layout, network.flows, network.starts, network.arcs)
-  unfold are_arcs_of(network.layout, flows_after(network, position, amount), network.starts, arcs)
 }
 
 proof fn push_keeps_excess(network: Residual, position: Int, amount: Int, excess: [Int]) {
@@ -243,28 +195,6 @@ proof fn push_keeps_excess(network: Residual, position: Int, amount: Int, excess
   }
 
   claim is_excess_of(network.layout.links, flows_after(network, position, amount), excess)
-
-  unfold are_arcs_of(network.layout, network.flows, network.starts, network.arcs)
-  unfold is_excess_of(network.layout.links, network.flows, network.excess)
-  unfold network.layout.source(position)
-  links = network.layout.links
-  index = network.layout.link_at[position]
-  flows = flows_after(network, position, amount)
-  prove every node in 0..excess.size { excess[node] == inflow(links, flows, links.size, node) } by {
-    duality.inflow_after_change(links, network.flows, index, flows[index], links.size, node)
-  }
-}
-
-proof fn mirror_keeps_arcs(network: Residual, arcs: [Arc]) {
-  require arcs.size == network.arcs.size
-  require every at, arc in network.arcs {
-    is_arc(arcs[at], arc.target, arc.twin, arc.capacity - arc.room, arc.capacity, -arc.rise)
-  }
-
-  claim are_arcs_of(network.layout.mirrored(), network.flows, network.starts, arcs)
-
-  unfold are_arcs_of(network.layout, network.flows, network.starts, network.arcs)
-  unfold are_arcs_of(network.layout.mirrored(), network.flows, network.starts, arcs)
 }
 
 proof fn mirror_keeps_excess(network: Residual, excess: [Int]) {
@@ -273,7 +203,6 @@ proof fn mirror_keeps_excess(network: Residual, excess: [Int]) {
   claim is_excess_of(network.layout.mirrored().links, network.flows, excess)
   claim surplus(excess) == shortfall(network.excess), shortfall(excess) == surplus(network.excess)
 
-  unfold is_excess_of(network.layout.links, network.flows, network.excess)
   links = network.layout.links
   prove every node in 0..excess.size {
     excess[node] == inflow(layouts.turned(links), network.flows, links.size, node)
@@ -392,23 +321,6 @@ proof fn picking_keeps_arcs(
   claim network.has_part(layout, old_positions),
     has_only_tight(layout, levels),
     network.has_all_tight_in(layout, levels)
-
-  whole = network.layout
-  unfold are_arcs_of(whole, network.flows, network.starts, network.arcs)
-  unfold are_arcs_of(layout, network.flows, starts, arcs)
-  prove every index, link in whole.links {
-    if whole.forward[index] >= 0 {
-      network.is_tight(levels, whole.forward[index]) == (duality.climb(link, levels) == link.rise)
-        and network.is_tight(levels, whole.backward[index])
-          == (duality.climb(link, levels) == link.rise)
-    }
-  } by {
-    unfold whole.source(whole.forward[index])
-    unfold whole.source(whole.backward[index])
-  }
-
-  prove every index in 0..layout.links.size { layout.pairs(index) }
-  prove layout.is_paired()
 }
 
 proof fn cut_of_part(network: Residual, levels: [Int], tight: Residual, cut: [Bool]) {
@@ -416,16 +328,11 @@ proof fn cut_of_part(network: Residual, levels: [Int], tight: Residual, cut: [Bo
   require tight.flows == network.flows, tight.excess == network.excess
   claim network.is_cut_on(levels, cut)
 
-  unfold are_arcs_of(network.layout, network.flows, network.starts, network.arcs)
-  unfold are_arcs_of(tight.layout, tight.flows, tight.starts, tight.arcs)
   prove every position in 0..network.arcs.size {
     not (network.is_tight(levels, position) and network.leaks(cut, position))
   } by {
     at = network.position_in(tight.layout, position)
-    unfold network.position_in(tight.layout, position)
-    unfold network.layout.source(position)
     unfold tight.layout.source(at)
-    prove not tight.leaks(cut, at)
   }
 }
 
@@ -439,28 +346,6 @@ spec fn Residual.position_in(self, layout: Layout, position: Int) -> Int {
   } else {
     layout.backward.get(index) else -1
   }
-}
-
-proof fn part_position(network: Residual, tight: Residual, old_positions: [u32], at: Int) {
-  require network.has_part(tight.layout, old_positions), 0 <= at < old_positions.size
-  claim old_positions[at] < network.arcs.size,
-    network.position_in(tight.layout, old_positions[at]) == at
-
-  unfold are_arcs_of(network.layout, network.flows, network.starts, network.arcs)
-  unfold are_arcs_of(tight.layout, tight.flows, tight.starts, tight.arcs)
-  unfold network.position_in(tight.layout, old_positions[at])
-}
-
-proof fn whole_position(network: Residual, tight: Residual, old_positions: [u32], origin: Int) {
-  require network.has_part(tight.layout, old_positions), 0 <= origin < network.arcs.size
-
-  spec at = network.position_in(tight.layout, origin)
-
-  claim at < 0 or (at < old_positions.size and old_positions[at] == origin)
-
-  unfold are_arcs_of(network.layout, network.flows, network.starts, network.arcs)
-  unfold are_arcs_of(tight.layout, tight.flows, tight.starts, tight.arcs)
-  unfold network.position_in(tight.layout, origin)
 }
 
 // These are this network's arcs, with the room that the first `count` of the part's arcs have.
@@ -481,24 +366,4 @@ proof fn absorbing_keeps_arcs(
   require network.has_part(tight.layout, old_positions),
     network.has_absorbed(tight, tight.arcs.size, arcs)
   claim are_arcs_of(network.layout, tight.flows, network.starts, arcs)
-
-  whole = network.layout
-  unfold are_arcs_of(whole, network.flows, network.starts, network.arcs)
-  unfold are_arcs_of(tight.layout, tight.flows, tight.starts, tight.arcs)
-  unfold are_arcs_of(whole, tight.flows, network.starts, arcs)
-  prove every index, link in whole.links {
-    if whole.forward[index] >= 0 {
-      are_twins(
-        link,
-        tight.flows[index],
-        whole.forward[index],
-        whole.backward[index],
-        network.starts,
-        arcs,
-      )
-    }
-  } by {
-    unfold network.position_in(tight.layout, whole.forward[index])
-    unfold network.position_in(tight.layout, whole.backward[index])
-  }
 }

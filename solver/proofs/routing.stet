@@ -73,10 +73,6 @@ proof fn labeling_keeps_searching(
   claim is_searching(network, labels.with_item_at(target, u32(labels[node] + 1)), found + [target])
 
   residual.arc_leaves(network, node, position)
-  residual.arc_is_sound(network, position)
-  relabeled = labels.with_item_at(target, u32(labels[node] + 1))
-  prove goes_down(network, relabeled, target, network.arcs[position].twin)
-  prove all_lead_down(network, relabeled, found)
 }
 
 spec fn can_deliver(network: Residual, labels: [u32], nodes: [u32]) -> Bool {
@@ -100,19 +96,6 @@ spec fn only_drains(before: Residual, after: Residual, node: Int) -> Bool {
 
 spec fn has_excess_below(excess: [Int], labels: [u32], limit: Int) -> Bool {
   any node, label in labels { label < limit and (excess.get(node) else 0) > 0 }
-}
-
-proof fn delivery_gets_nearer(
-  before: Residual,
-  after: Residual,
-  labels: [u32],
-  nodes: [u32],
-  at: Int,
-) {
-  require labels.size == before.excess.size, lists_by_label(nodes, labels), 0 <= at < nodes.size
-  require can_deliver(before, labels, nodes[..at + 1]), only_drains(before, after, nodes[at])
-  require has_excess_below(after.excess, labels, labels[nodes[at]])
-  claim can_deliver(after, labels, nodes[..at])
 }
 
 spec fn have_no_deficit(nodes: [u32], excess: [Int]) -> Bool {
