@@ -12,6 +12,8 @@
 4. The listed penalties add up exactly to the total.
 5. With no level limit, a graph without loops has a penalty of zero.
 6. A graph is refused only for a reason that README.md gives, and a large weight never gives a wrong answer.
+7. A graph that isn't refused gets an answer, with no panic and no endless loop.
+8. Of equally good assignments, I get the one in which every node is lowest.
 
 ## Other rules
 - The nodes are those that the edges name. To include one that stands alone, give it an edge to itself with a weight of 0.
@@ -19,5 +21,5 @@
 - Repeated edges each count, and are listed separately.
 - An edge with a weight of 0 doesn't affect any level. If it fails to climb, it's listed with a penalty of 0, even in a graph without loops.
 - An empty graph has no levels and a score of 1.
-- `levels` has the nodes in the order that the edges first name them.
+- `levels` has the nodes in the order that the edges first name them, with an edge's `from` before its `to`.
 - The score is a float, so beyond a total weight of 2^53 a tiny penalty can round to a score of 1. `total_penalty` is always exact.

@@ -41,29 +41,37 @@ A node is any value that can be a Map's key, such as a Text or an Int. A weight 
 | `total_penalty`, `total_weight` | The sums of the penalties and of all the weights. |
 | `score()` | 1 − total penalty / total weight. It's 1 if there's no penalty, and 0 if nothing beats putting every node on one level. |
 
-`rank` fails with a `Problem` if the limit is below 1, a weight is negative, the weights add up to more than 2^63 − 2, or there are more than 2^26 edges (about 67 million).
+`rank` fails with a `Problem` if the limit is below 1, there are more than 2^26 edges (about 67 million), a weight is negative, or the weights add up to more than 2^63 − 2. It reports the first problem that it meets, looking at the limit, then the number of edges, and then each weight in turn.
 
 ## What's proved
 
-These hold whenever `rank` returns. The proofs are checked for nodes that are Ints and Texts.
+These are the claims on `rank` and `score` in peckingorder.stet. They hold for every input, and the proofs cover the whole solver, which finds a circulation by the primal-dual method.
 
-- The offenders are exactly the edges that fail to climb, each listed once with the right fall and penalty.
-- Their penalties add up exactly to the total, which is from 0 to the total weight.
-- `rank` fails in the four cases above, and in no others.
-
-## What's checked on every call
-
-The solver, which finds a circulation by the primal-dual method, isn't proved. Instead `rank` checks each answer against the circulation, in linear time, and would panic rather than return one that failed. It's proved that for any answer that passes:
-
-- Every node has a level, and it's within the limit.
-- No assignment within the limit has a lower total penalty.
+- `rank` always finishes, and never panics or overflows.
+- It fails in the four cases above, and in no others. It reports the first problem, and a negative weight comes with its edge's index.
+- `levels` has just the nodes that the edges name, in the order that they first do, and each level is within the limit.
+- No assignment within the limit has a lower total penalty, and none with the same penalty puts any node lower.
 - With no limit, a graph without loops has a penalty of zero.
+- The offenders are exactly the edges that fail to climb, each listed once, in order, with the right fall and penalty.
+- Their penalties add up exactly to the total, which is from 0 to the total weight.
+- The score of a result is from 0 to 1, and within 10^-14 of its formula worked out in floats. It's 1 if there's no penalty, and otherwise it's 0 just when the penalty equals the total weight.
+
+### Where the proofs stop
+
+- `rank` is proved for nodes that are Ints and Texts. The solver only sees numbers, so for other nodes it's just the step between names and numbers that isn't proved. Comparing very deep values of a recursive type can run out of stack.
+- They set no limit on time or memory.
+- They rely on the claims of Stet's standard library and its graph package, which are proved separately.
+- `stet add` reports 7 unproved guards and 8 loops that may not end, because it counts them without `rank`'s claims. Those claims cover all of them.
+
+Indexes and sums keep their guards at run time, but no answer is checked there.
 
 ## What's only tested
 
-- That the solver finishes and passes the check, with no overflow on the way.
-- That ties go to the lowest levels. Small graphs are compared with a search of every assignment.
-- The score, and which `Problem` is reported.
+- That the solver splits a graph into parts that are as small as they can be, which only affects its speed.
+- The wording of each `Problem`.
+- That a program whose nodes are records, tuples or trees can use the package.
+
+Tests also compare the answers with slow methods that use no flows, in case a claim says the wrong thing. Those go up to 10 nodes joined in any way and 150 in a narrow band, with weights that add up to the limit.
 
 ## Speed
 
@@ -71,8 +79,8 @@ The time grows with the number of edges, and with the number of levels that loop
 
 | Graph | 100,000 edges | 1,000,000 edges |
 |-|-|-|
-| A chain, with no limit | 0.01 s | 0.1 s |
-| Loops, with up to about 30 levels | 0.1 to 0.4 s | 2 to 9 s |
+| A chain, with no limit | 0.01 s | 0.2 s |
+| Loops, with up to about 30 levels | 0.1 to 0.4 s | 2 to 11 s |
 | Loops, with hundreds or thousands of levels | 0.2 to 2.4 s | 3 to 41 s |
 
-A million edges take up to 700 MB. If you don't need a limit, leave it out: a graph with no limit is solved in separate parts, which was five times as fast as a generous limit on one deep graph.
+A million edges take up to 650 MB. If you don't need a limit, leave it out: a graph with no limit is solved in separate parts, which was five times as fast as a generous limit on one deep graph.
