@@ -58,12 +58,12 @@ These are the claims on `rank` and `score` in peckingorder.stet. They hold for e
 
 ### Where the proofs stop
 
-- `rank` is proved for nodes that are Ints and Texts. The solver only sees numbers, so for other nodes it's just the step between names and numbers that isn't proved. Comparing very deep values of a recursive type can run out of stack.
+- `rank` and `score` are proved for nodes that are Ints and Texts. The solver only sees numbers, so for other nodes it's just the step between names and numbers that isn't proved. Comparing very deep values of a recursive type can run out of stack.
 - They set no limit on time or memory.
 - They rely on the claims of Stet's standard library and its graph package, which are proved separately.
 - `stet add` reports 7 unproved guards and 8 loops that may not end, because it counts them without `rank`'s claims. Those claims cover all of them.
 
-Indexes and sums keep their guards at run time, but no answer is checked there.
+Many indexes and sums keep their guards at run time, but no answer is checked there.
 
 ## What's only tested
 
