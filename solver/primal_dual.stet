@@ -12,10 +12,17 @@ import ./layout
 import ./residual { Residual, surplus }
 import ./routing
 
-// A flow for each link and a level for each node. Every node sends on all that it receives. A link
-// that climbs less than its rise is full, and one that climbs more is empty.
+// A flow for each link and a level for each node. It's only a draft until it `solves` the problem.
 pub data Solution { flows: List<Int>, levels: List<Int> }
 
+pub spec fn Solution.is_draft(self, node_count: Int, links: [Link]) -> Bool {
+  @levels.size == node_count
+    and (every level in @levels { level >= 0 })
+    and @flows.size == links.size
+}
+
+// Every node sends on all that it receives. A link that climbs less than its rise is full, and one
+// that climbs more is empty.
 pub spec fn Solution.solves(self, node_count: Int, links: [Link]) -> Bool {
   @levels.size == node_count
     and (every level in @levels { level >= 0 })
@@ -29,13 +36,42 @@ pub fn solve(node_count: Size, links: [Link]) -> Solution {
   claim terminates
   claim result.solves(node_count, links)
 
-  (start, backward_arcs) = residual.of_links(node_count, links)
+  var draft = Solution { flows: List.filled(links.size, 0), levels: List.filled(node_count, 0) }
+  _ = improve(node_count, links, edit draft)
+  draft
+}
+
+// Turns any draft into a solution, or returns false if that takes more than `max_rounds` of two
+// phases each. The nearer the draft is to a solution, the fewer it tends to take.
+pub fn improve(
+  node_count: Size,
+  links: [Link],
+  edit draft: Solution,
+  max_rounds: Size? = none,
+) -> Bool {
+  proved require duality.is_solvable(node_count, links), draft.is_draft(node_count, links)
+  claim never panics
+  claim terminates
+  claim draft.is_draft(node_count, links)
+  claim if result { draft.solves(node_count, links) } else { max_rounds is not none }
+
+  var levels = replace(edit draft.levels, [])
+  var flows = agreeing_flows(links, draft.flows, levels)
+
+  // A draft can cost far more than flat levels do, and then a phase could overflow.
+  if not has_headroom(links, flows, levels) {
+    levels.fill(0)
+    flows = links.map(link => if link.rise > 0 { link.capacity } else { 0 })
+    proof flat_start_is_safe(links, flows, levels)
+  }
+
+  (start, backward_arcs) = residual.of_links(node_count, links, flows)
   spec start_layout = start.layout
-  var network = start, levels = List.filled(node_count, 0), height = 0
-  proof duality.cost_when_flat(links, levels)
-  while network.excess.any(excess => excess > 0) {
+  var network = start, height = levels.max() else 0, rounds_left = max_rounds
+  while rounds_left != 0 and network.has_excess() {
     invariant network.layout == start_layout, levels.size == node_count
-    invariant is_between_phases(network, levels, height)
+    invariant is_between_phases(network, levels, height),
+      (rounds_left is none) == (max_rounds is none)
     decreases work_left(network, levels)
 
     // A phase only leads an excess to its nearest deficit, so one large excess could need a phase
@@ -44,12 +80,58 @@ pub fn solve(node_count: Size, links: [Link]) -> Solution {
     mirror(edit network, edit levels, height)
     run_phase(edit network, edit levels, edit height)
     mirror(edit network, edit levels, height)
+    if rounds_left is some(count) { rounds_left = count - 1 }
   }
 
   proof residual.excess_is_inflow(network)
   flows = backward_arcs.map(position => network.arcs[position].room)
   prove flows == network.flows
-  Solution { flows, levels }
+  draft = Solution { flows, levels }
+  not network.has_excess()
+}
+
+// Changes each flow as little as it takes to agree with the levels.
+fn agreeing_flows(links: [Link], flows: [Int], levels: [Int]) -> List<Int> {
+  proved require duality.joins(links, levels.size), flows.size == links.size
+  proved require every level in levels { level >= 0 }
+  claim never panics
+  claim agrees(links, result, levels)
+
+  List.filled_by(links.size, index => {
+    link = links[index]
+    climb = levels[link.to] - levels[link.from]
+    if climb < link.rise {
+      link.capacity
+    } else if climb > link.rise {
+      0
+    } else {
+      flows[index].clamp(0, link.capacity)
+    }
+  })
+}
+
+// Whether the phases can start here. No excess will pass the total flow, and no level will rise by
+// more than the cost.
+fn has_headroom(links: [Link], flows: [Int], levels: [Int]) -> Bool {
+  proved require duality.joins(links, levels.size), agrees(links, flows, levels)
+  proved require every level in levels { level >= 0 }
+  claim never panics
+  claim if result { is_safe_start(links, flows, levels) }
+
+  spec height = levels.max() else 0
+  var total_flow: i128 = 0, ceiling: i128 = levels.max() else 0
+  for index, link in links {
+    invariant total_flow == flows[..index].sum(), 0 <= total_flow < Int.max_value()
+    invariant ceiling == height + cost(links[..index], levels), ceiling <= Int.max_value()
+
+    proof duality.cost_of_one_more(links, index, levels)
+    shortfall = i128(link.rise) + levels[link.from] - levels[link.to]
+    if shortfall > 0 { ceiling += link.capacity * shortfall }
+    total_flow += flows[index]
+    if max(total_flow, ceiling) >= Int.max_value() { return false }
+  }
+
+  ceiling < Int.max_value()
 }
 
 // `height` is at least as high as any level.

@@ -15,3 +15,43 @@ test "a ring carries what its narrowest link can, if going around gains somethin
   expect solve(3, ring).flows == [4, 4, 4]
   expect solve(3, [ring[0], ring[1], Link { ..ring[2], rise: -3 }]).flows == [0, 0, 0]
 }
+
+type Level = Int where it >= 0
+
+test "any draft leads to a solution" (sample: List<(SmallLink, Int)>, levels: [Level; 7]) {
+  links = samples.links_of(sample.map(pair => pair.0))
+  var draft = Solution {
+    flows: sample.map(pair => pair.1),
+    levels: levels[..].map(level => Int(level)),
+  }
+
+  expect improve(samples.node_count, links, edit draft)
+  expect samples.is_solved(links, draft)
+}
+
+test "a solution is left as it is, and takes no rounds" (sample: List<SmallLink>) {
+  links = samples.links_of(sample)
+  solution = solve(samples.node_count, links)
+  var draft = copy solution
+  expect improve(samples.node_count, links, edit draft, max_rounds: 0)
+  expect draft == solution
+}
+
+test "running out of rounds is reported, and the work can go on" {
+  links = [Link { from: 0, to: 1, capacity: 5, rise: 1 }]
+  var draft = Solution { flows: [0], levels: [0, 0] }
+  expect not improve(2, links, edit draft, max_rounds: 0)
+  expect improve(2, links, edit draft, max_rounds: 1)
+  expect draft == Solution { flows: [0], levels: [0, 1] }
+}
+
+test "a draft whose cost or flows would overflow is dropped" {
+  most = Int.max_value()
+  steep = [Link { from: 0, to: 1, capacity: most - 1, rise: 1 }]
+  var draft = Solution { flows: [0], levels: [each(1, most), 0] }
+  expect improve(2, steep, edit draft) and samples.is_solved(steep, draft)
+
+  wide = List.filled(2, Link { from: 0, to: 1, capacity: most, rise: 0 })
+  draft = Solution { flows: [most, most], levels: [0, 0] }
+  expect improve(2, wide, edit draft) and samples.is_solved(wide, draft)
+}

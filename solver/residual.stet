@@ -2,7 +2,7 @@
 
 part proofs/residual
 
-import ./duality { Link, Rise, cost, inflow, max_size }
+import ./duality { Link, Rise, inflow, max_size }
 import ./layout as layouts { Layout }
 
 // One direction of a link. Its twin is the other direction, which takes flow back, so the two
@@ -39,27 +39,26 @@ pub spec fn shortfall(excess: [Int]) -> Int {
   excess.sum(amount => max(-amount, 0))
 }
 
-// Starts with every link that gains something full, and the others empty. It also returns the
-// position of each link's backward arc, whose room is the link's flow.
-pub fn of_links(node_count: Size, links: [Link]) -> (Residual, List<u32>) {
-  proved require duality.is_solvable(node_count, links)
+// Starts with these flows. It also returns the position of each link's backward arc, whose room is
+// the link's flow.
+pub fn of_links(node_count: Size, links: [Link], flows: [Int]) -> (Residual, List<u32>) {
+  proved require duality.is_solvable(node_count, links), can_carry(links, flows)
+  proved require flows.sum() < Int.max_value()
   claim never panics
-  claim result.0.excess.size == node_count, result.0.flows == first_flows(links)
+  claim result.0.excess.size == node_count, result.0.flows == flows
   claim result.0.layout.links == links, result.0.layout.is_whole()
   claim result.1.size == links.size
     and every index, position in result.1 { result.0.layout.backward.get(index) == Int(position) }
 
   starts = count_arcs(node_count, links)
-  (arcs, backward_arcs, layout) = place_arcs(starts, links)
-  excess = first_excess(node_count, links)
-  (Residual { starts, arcs, excess, layout, flows: proof_only(first_flows(links)) }, backward_arcs)
+  (arcs, backward_arcs, layout) = place_arcs(starts, links, flows)
+  excess = first_excess(node_count, links, flows)
+  (Residual { starts, arcs, excess, layout, flows: proof_only(flows) }, backward_arcs)
 }
 
-fn first_flow(link: Link) -> Int {
-  if link.rise > 0 { link.capacity } else { 0 }
+spec fn can_carry(links: [Link], flows: [Int]) -> Bool {
+  flows.size == links.size and every index, link in links { 0 <= flows[index] <= link.capacity }
 }
-
-pub spec fn first_flows(links: [Link]) -> [Int] { links.map(link => first_flow(link)) }
 
 // Returns where each node's arcs start.
 fn count_arcs(node_count: Size, links: [Link]) -> List<u32> {
@@ -89,12 +88,17 @@ fn count_arcs(node_count: Size, links: [Link]) -> List<u32> {
   starts
 }
 
-fn place_arcs(starts: [u32], links: [Link]) -> (List<Arc>, List<u32>, ProofOnly<Layout>) {
+fn place_arcs(
+  starts: [u32],
+  links: [Link],
+  flows: [Int],
+) -> (List<Arc>, List<u32>, ProofOnly<Layout>) {
+  proved require can_carry(links, flows)
   proved require duality.joins(links, starts.size - 1),
     are_ranges(starts, starts.size - 1, 2 * links.size)
   proved require every node, start in starts { start == ends_below(links, links.size, node) }
   claim never panics
-  claim result.0.size == 2 * links.size, are_arcs_of(result.2, first_flows(links), starts, result.0)
+  claim result.0.size == 2 * links.size, are_arcs_of(result.2, flows, starts, result.0)
   claim result.2.links == links, result.2.is_whole()
   claim result.1.size == links.size
     and every index, position in result.1 { result.2.backward.get(index) == Int(position) }
@@ -113,14 +117,7 @@ fn place_arcs(starts: [u32], links: [Link]) -> (List<Arc>, List<u32>, ProofOnly<
         and forwards[done] != backward_arcs[done]
         and link_at.get(forwards[done]) == done
         and link_at.get(backward_arcs[done]) == done
-        and are_twins(
-          links[done],
-          first_flow(links[done]),
-          forwards[done],
-          backward_arcs[done],
-          starts,
-          arcs,
-        )
+        and are_twins(links[done], flows[done], forwards[done], backward_arcs[done], starts, arcs)
     }
 
     invariant every position, done in link_at {
@@ -140,7 +137,7 @@ fn place_arcs(starts: [u32], links: [Link]) -> (List<Arc>, List<u32>, ProofOnly<
     prove starts[from] <= forward < starts[from + 1] and starts[to] <= backward < starts[to + 1]
     prove link_at[forward] < 0
     prove link_at[backward] < 0
-    flow = first_flow(link)
+    flow = flows[index]
     arcs[forward] = Arc { target: u32(to), twin: backward, room: capacity - flow, capacity, rise }
     arcs[backward] = Arc { target: u32(from), twin: forward, room: flow, capacity, rise: -rise }
     backward_arcs.push(backward)
@@ -149,34 +146,25 @@ fn place_arcs(starts: [u32], links: [Link]) -> (List<Arc>, List<u32>, ProofOnly<
   }
 
   spec backwards = backward_arcs.map(position => Int(position))
-  spec layout = Layout {
-    links,
-    forward: forwards,
-    backward: backwards,
-    link_at,
-    idle: first_flows(links),
-  }
+  spec layout = Layout { links, forward: forwards, backward: backwards, link_at, idle: flows }
 
   (arcs, backward_arcs, proof_only(layout))
 }
 
-fn first_excess(node_count: Size, links: [Link]) -> List<Int> {
-  proved require duality.is_solvable(node_count, links)
+fn first_excess(node_count: Size, links: [Link], flows: [Int]) -> List<Int> {
+  proved require duality.joins(links, node_count), can_carry(links, flows)
+  proved require flows.sum() < Int.max_value()
   claim never panics
-  claim result.size == node_count, is_excess_of(links, first_flows(links), result)
+  claim result.size == node_count, is_excess_of(links, flows, result)
   claim surplus(result) == shortfall(result), surplus(result) < Int.max_value()
 
   var excess = List.filled(node_count, 0)
   for index, link in links {
-    invariant every node, amount in excess {
-      amount == inflow(links, first_flows(links), index, node)
-    }
+    invariant every node, amount in excess { amount == inflow(links, flows, index, node) }
 
-    invariant surplus(excess) == shortfall(excess) and surplus(excess) <= cost(links[..index], [])
+    invariant surplus(excess) == shortfall(excess) and surplus(excess) <= flows[..index].sum()
 
-    flow = first_flow(link)
-    proof duality.cost_of_one_more(links, index, [])
-    prove flow <= duality.link_cost(link, [])
+    flow = flows[index]
     excess[link.from] -= flow
     excess[link.to] += flow
   }
@@ -185,6 +173,8 @@ fn first_excess(node_count: Size, links: [Link]) -> List<Int> {
 }
 
 pub inline fn Residual.node_count(self) -> Size { @excess.size }
+
+pub inline fn Residual.has_excess(self) -> Bool { @excess.any(excess => excess > 0) }
 
 pub inline fn Residual.arcs_from(self, node: Size) -> [Arc] {
   proved require node < @node_count()

@@ -27,14 +27,10 @@ fn most_that_can_move(network: Residual) -> Int {
 }
 
 test "routing moves as much as a maximum flow does, and loses nothing" (pipes: List<Pipe>) {
-  links = pipes.map(pipe => Link {
-    from: pipe.from,
-    to: pipe.to,
-    capacity: pipe.capacity,
-    rise: Int(pipe.is_full),
-  })
+  links = pipes.map(pipe => Link { from: pipe.from, to: pipe.to, capacity: pipe.capacity, rise: 0 })
 
-  (before, backward_arcs) = residual.of_links(node_count, links)
+  flows = pipes.map(pipe => if pipe.is_full { Int(pipe.capacity) } else { 0 })
+  (before, backward_arcs) = residual.of_links(node_count, links, flows)
   var after = copy before
   route(edit after)
   expect total_excess(before) - total_excess(after) == most_that_can_move(before)

@@ -19,6 +19,20 @@ spec fn is_between_phases(network: Residual, levels: [Int], height: Int) -> Bool
     and height + cost(network.layout.links, levels) < Int.max_value()
 }
 
+spec fn is_safe_start(links: [Link], flows: [Int], levels: [Int]) -> Bool {
+  flows.sum() < Int.max_value() and (levels.max() else 0) + cost(links, levels) < Int.max_value()
+}
+
+proof fn flat_start_is_safe(links: [Link], flows: [Int], levels: [Int]) {
+  require duality.is_solvable(levels.size, links), every level in levels { level == 0 }
+  require flows == links.map(link => if link.rise > 0 { link.capacity } else { 0 })
+  claim agrees(links, flows, levels), is_safe_start(links, flows, levels)
+
+  duality.cost_when_flat(links, levels)
+  prove flows.sum() <= links.sum(link => duality.link_cost(link, []))
+  unfold cost(links, [])
+}
+
 spec fn work_left(network: Residual, levels: [Int]) -> Int {
   surplus(network.excess) + cost(network.layout.links, levels)
 }
