@@ -4,6 +4,7 @@ import ./components as strong
 import ./duality { Link, circulates, inflow }
 import ./lowest { guides, is_inner, is_lowest }
 import ./primal_dual { Solution }
+import ./scaling
 
 pub fn solve(node_count: Size, links: [Link]) -> Solution {
   proved require duality.is_solvable(node_count, links)
@@ -16,7 +17,7 @@ pub fn solve(node_count: Size, links: [Link]) -> Solution {
   inner = links.filter(link => components.labels[link.from] == components.labels[link.to])
   prove inner == links.filter(link => is_inner(link, components.labels))
   proof inner_links_cost_less(links, components.labels)
-  within = primal_dual.solve(node_count, inner)
+  within = scaling.solve(node_count, inner)
 
   flows = all_flows(links, components.labels, within)
   levels = lowest.agreeing_levels(links, flows, components, within.levels)

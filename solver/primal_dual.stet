@@ -30,17 +30,6 @@ pub spec fn Solution.solves(self, node_count: Int, links: [Link]) -> Bool {
     and agrees(links, @flows, @levels)
 }
 
-pub fn solve(node_count: Size, links: [Link]) -> Solution {
-  proved require duality.is_solvable(node_count, links)
-  claim never panics
-  claim terminates
-  claim result.solves(node_count, links)
-
-  var draft = Solution { flows: List.filled(links.size, 0), levels: List.filled(node_count, 0) }
-  _ = improve(node_count, links, edit draft)
-  draft
-}
-
 // Turns any draft into a solution, or returns false if that takes more than `max_rounds` of two
 // phases each. The nearer the draft is to a solution, the fewer it tends to take.
 pub fn improve(

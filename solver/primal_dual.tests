@@ -1,5 +1,11 @@
 import ./samples { SmallLink }
 
+fn solve(node_count: Size, links: [Link]) -> Solution {
+  var draft = Solution { flows: List.filled(links.size, 0), levels: List.filled(node_count, 0) }
+  expect improve(node_count, links, edit draft)
+  draft
+}
+
 test "the flow circulates, and agrees with the levels" (sample: List<SmallLink>) {
   links = samples.links_of(sample)
   expect samples.is_solved(links, solve(samples.node_count, links))

@@ -1,0 +1,97 @@
+// Solves a circulation problem in stages, from coarse capacities to the exact ones.
+//
+// From flat levels, a deep graph can take the primal-dual method about a phase for each level. With
+// small capacities it takes few, and that solution is a near draft for slightly larger ones. Only
+// the last stage decides the answer, so the others just affect the time.
+
+import ./duality { Link, cost }
+import ./primal_dual { Solution, improve }
+
+// A shallow graph is solved within this many rounds, and stages would only slow it down.
+const usual_direct_rounds = 12
+
+// Each stage's unit of capacity is this many times the next one's.
+const ratio = 4
+
+type Unit = Int where it >= 1
+
+// The stages are only used if the problem isn't solved in `direct_rounds`.
+pub fn solve(
+  node_count: Size,
+  links: [Link],
+  direct_rounds: Size = usual_direct_rounds,
+) -> Solution {
+  proved require duality.is_solvable(node_count, links)
+  claim never panics
+  claim terminates
+  claim result.solves(node_count, links)
+
+  var draft = Solution { flows: List.filled(links.size, 0), levels: List.filled(node_count, 0) }
+  if improve(node_count, links, edit draft, max_rounds: direct_rounds) { return draft }
+
+  var unit = coarsest_unit(links)
+  for edit flow in draft.flows { flow /= unit }
+
+  while unit >= ratio {
+    invariant draft.is_draft(node_count, links)
+    decreases unit
+
+    coarse = in_units(links, unit)
+    proof narrower_is_solvable(node_count, links, coarse)
+    _ = improve(node_count, coarse, edit draft)
+
+    // The next stage cuts each flow down to its link's capacity.
+    for edit flow in draft.flows { flow = flow.saturating_mul(ratio) }
+
+    unit /= ratio
+  }
+
+  _ = improve(node_count, links, edit draft)
+  draft
+}
+
+// The largest power of `ratio` that fits in the capacity of a link that gains something.
+fn coarsest_unit(links: [Link]) -> Unit {
+  claim never panics
+  claim terminates
+
+  var unit: Unit = 1
+  for link in links {
+    while link.rise > 0 and unit <= link.capacity / ratio { unit *= ratio }
+  }
+
+  unit
+}
+
+// Divides each capacity by the unit, and carries the remainder to the next link. Rounding them all
+// down would hide the light links until the last stage, though together they may move every level.
+fn in_units(links: [Link], unit: Unit) -> List<Link> {
+  claim never panics
+  claim is_narrower(result, links)
+
+  var coarse = List<Link>(), carry: i128 = 0
+  for index, link in links {
+    invariant 0 <= carry < unit, is_narrower(coarse, links[..index])
+
+    owed = carry + link.capacity
+    coarse.push(Link { ..link, capacity: Int(owed / unit) })
+    carry = owed % unit
+  }
+
+  coarse
+}
+
+// The links are the same, except that some may have less capacity.
+spec fn is_narrower(narrow: [Link], links: [Link]) -> Bool {
+  narrow.size == links.size and every index, link in links {
+    narrow[index].capacity <= link.capacity
+      and narrow[index] == Link { ..link, capacity: narrow[index].capacity }
+  }
+}
+
+proof fn narrower_is_solvable(node_count: Int, links: [Link], narrow: [Link]) {
+  require duality.is_solvable(node_count, links), is_narrower(narrow, links)
+  claim duality.is_solvable(node_count, narrow)
+
+  prove cost(narrow, []) <= cost(links, [])
+}
