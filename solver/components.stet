@@ -91,7 +91,6 @@ inline fn spread(
     for index, next in successors {
       invariant before.is_prefix_of(order), labels[root] == label, is_counted(labels, order)
       invariant is_extended(old labels, old order, labels, order, label)
-      invariant every at in old order.size..done { leads_to_labeled(network, labels, order[at]) }
       invariant every earlier in 0..index { labels[successors[earlier]] != unlabeled }
 
       if labels[next] != unlabeled { continue }

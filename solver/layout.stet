@@ -1,6 +1,6 @@
 // Says where each link's arcs are in a residual network. Only proofs use this.
 
-import ./duality { Link, cost, inflow }
+import ./duality { Link, cost }
 
 pub spec data Layout {
   links: List<Link>,
@@ -54,10 +54,6 @@ pub spec fn turned(links: [Link]) -> [Link] {
 }
 
 pub proof fn mirrored_twice(layout: Layout) { claim layout.mirrored().mirrored() == layout }
-
-pub proof fn inflow_of_turned(links: [Link], flows: [Int], count: Int, node: Int) {
-  claim inflow(turned(links), flows, count, node) == -inflow(links, flows, count, node)
-}
 
 pub proof fn cost_of_turned(links: [Link], levels: [Int], flipped: [Int], height: Int) {
   require duality.joins(links, levels.size), flipped.size == levels.size

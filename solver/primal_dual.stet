@@ -113,7 +113,6 @@ fn has_headroom(links: [Link], flows: [Int], levels: [Int]) -> Bool {
     invariant total_flow == flows[..index].sum(), 0 <= total_flow < Int.max_value()
     invariant ceiling == height + cost(links[..index], levels), ceiling <= Int.max_value()
 
-    proof duality.cost_of_one_more(links, index, levels)
     shortfall = i128(link.rise) + levels[link.from] - levels[link.to]
     if shortfall > 0 { ceiling += link.capacity * shortfall }
     total_flow += flows[index]

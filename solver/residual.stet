@@ -294,11 +294,6 @@ pub fn Residual.absorb(edit self, tight: Residual, old_positions: [u32]) {
     origin < @arcs.size and @position_in(tight.layout, origin) == at
   }
 
-  prove every origin in 0..@arcs.size {
-    @position_in(tight.layout, origin) < 0
-      or old_positions.get(@position_in(tight.layout, origin)) is some(found) and found == origin
-  }
-
   for position, arc in tight.arcs { @arcs[old_positions[position]].room = arc.room }
 
   @excess = tight.excess

@@ -95,12 +95,6 @@ fn relabel_all(network: Residual, edit labels: [u32]) -> List<u32> {
         is_followed(network, labels, earlier)
       }
 
-      invariant every other in 0..network.arcs.size {
-        if is_scanned.get(network.layout.source(other)) == true {
-          is_followed(network, labels, other)
-        }
-      }
-
       proof residual.arc_leaves(network, node, position)
       proof residual.arc_is_sound(network, position)
       arc = network.arcs[position]

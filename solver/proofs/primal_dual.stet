@@ -28,9 +28,7 @@ proof fn flat_start_is_safe(links: [Link], flows: [Int], levels: [Int]) {
   require flows == links.map(link => if link.rise > 0 { link.capacity } else { 0 })
   claim agrees(links, flows, levels), is_safe_start(links, flows, levels)
 
-  duality.cost_when_flat(links, levels)
   prove flows.sum() <= links.sum(link => duality.link_cost(link, []))
-  unfold cost(links, [])
 }
 
 spec fn work_left(network: Residual, levels: [Int]) -> Int {

@@ -206,8 +206,6 @@ proof fn mirror_keeps_excess(network: Residual, excess: [Int]) {
   links = network.layout.links
   prove every node in 0..excess.size {
     excess[node] == inflow(layouts.turned(links), network.flows, links.size, node)
-  } by {
-    layouts.inflow_of_turned(links, network.flows, links.size, node)
   }
 }
 
