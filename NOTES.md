@@ -4,6 +4,9 @@
 - **Should weights have fractions?** SPEC.md wants penalties that add up exactly, so weights are whole numbers. A user with fractions scales them first.
 - **Which score is meant?** SPEC.md gives no formula. This package uses the usual one for agony: 1 − total penalty / total weight.
 - **Is a "loop" any cycle?** It's taken to be, and an edge from a node to itself counts as one.
+- **Should an edge with a weight of 0 count as offending?** It does if it fails to climb. So a graph without loops can list offenders that cost nothing, and so does the edge that brings in a lone node. The alternative is to list only edges with a penalty.
+- **Should a score of 1 mean that there's no penalty at all?** It doesn't quite: weights of 2^60 one way and 1 the other have a penalty of 2, and the score rounds to 1. The alternative is to round such a score down.
+- **How fast and how large does it have to be?** SPEC.md gives no sizes. The slowest graphs of a million edges that are known take about three minutes, and one that's too large for the machine's memory isn't refused.
 
 ## Rules that must always hold
 1. No assignment within the level limit has a lower total penalty than the one I'm given.

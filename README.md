@@ -68,6 +68,7 @@ Many indexes and sums keep their guards at run time, but no answer is checked th
 ## What's only tested
 
 - That the solver splits a graph into parts that are as small as they can be, which only affects its speed.
+- That deep graphs of many kinds take no more than 40 times as long as shallow ones, at up to 72,000 edges.
 - The wording of each `Problem`.
 - That a program whose nodes are records, tuples or trees can use the package.
 
@@ -75,12 +76,15 @@ Tests also compare the answers with slow methods that use no flows, in case a cl
 
 ## Speed
 
-The time grows with the number of edges, and with the number of levels that loops span. bench/main.stet measured these on one core:
+The time grows faster than the number of edges, and is longest when loops span many levels. These were measured on one core, on graphs like those in bench/:
 
 | Graph | 100,000 edges | 1,000,000 edges |
 |-|-|-|
-| A chain, with no limit | 0.01 s | 0.2 s |
-| Loops, with up to about 30 levels | 0.1 to 0.4 s | 2 to 11 s |
-| Loops, with hundreds or thousands of levels | 0.2 to 2.4 s | 3 to 41 s |
+| No loops, and no limit | 0.02 s | 0.3 s |
+| Up to about 30 levels | 0.1 to 0.6 s | 1 to 12 s |
+| Hundreds of levels or more, with loops or a limit | 0.1 to 2 s | 1 to 40 s |
+| Thousands of levels, with an edge far back from most nodes | up to 4 s | 1 to 3 minutes |
 
-A million edges take up to 650 MB. If you don't need a limit, leave it out: a graph with no limit is solved in separate parts, which was five times as fast as a generous limit on one deep graph.
+If you don't need a limit, leave it out. A graph with no limit is solved in separate parts, and one with no loops can then be 100 times as fast as with a limit that it never reaches. An edge with a weight of 0 can still close a loop and join those parts, so leave that out too if you can.
+
+A million edges take up to about 750 MB. `rank` doesn't check that there's enough memory, and a graph near the limit of 2^26 edges can need tens of gigabytes.
