@@ -101,9 +101,10 @@ pub fn rank<Node: Key + Copy + Owned>(
 
   (nodes, numbered) = number_nodes(edges)
   proof weights_match(edges, nodes, numbered)
-  best = agony.best_levels(nodes.size, numbered, max_levels)
+  ceiling = if max_levels is some(limit) { limit - 1 } else { agony.no_ceiling }
+  ranges = List.filled(nodes.size, agony.Range { floor: 0, ceiling })
+  best = agony.best_levels(ranges, numbered)
   levels = with_levels(nodes, best)
-  proof one_level_costs_the_weight(edges, levels, numbered, best, max_levels)
   offenders = find_offenders(numbered, best)
   total_penalty = offenders.sum(offender => offender.penalty)
 
@@ -112,7 +113,7 @@ pub fn rank<Node: Key + Copy + Owned>(
   prove every other: Map<Node, Int> {
     if is_assignment(edges, other, max_levels) { beats(edges, levels, other) }
   } by {
-    beats_by_name(edges, levels, numbered, best, max_levels, other)
+    beats_by_name(edges, levels, numbered, ranges, best, max_levels, other)
   }
 
   Hierarchy { levels, offenders, total_penalty, total_weight }
@@ -193,7 +194,7 @@ fn with_levels<Node: Key + Owned>(take nodes: Map<Node, Int>, levels: [Int]) -> 
 
 fn find_offenders(edges: [agony.Edge], levels: [Int]) -> List<Offender> {
   proved require every edge in edges { edge.from < levels.size and edge.to < levels.size }
-  proved require every level in levels { 0 <= level < levels.size }
+  proved require every level in levels { 0 <= level < agony.max_floor + levels.size }
   proved require agony.total(edges, levels) <= max_total_weight
   claim never panics
   claim lists_numbered_offenders(edges, edges.size, levels, result)

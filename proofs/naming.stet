@@ -75,35 +75,19 @@ proof fn beats_by_name<Node: Key + Copy + Owned>(
   edges: [Edge<Node>],
   nodes: Map<Node, Int>,
   numbered: [agony.Edge],
+  ranges: [agony.Range],
   best: [Int],
   max_levels: Int?,
   other: Map<Node, Int>,
 ) {
   require is_numbering(edges, nodes, numbered), best.size == nodes.size, (max_levels else 1) >= 1
-  require agony.is_best(numbered, best, max_levels), is_assignment(edges, other, max_levels)
-  require agony.wins_ties(numbered, best, max_levels),
-    total_penalty_of(edges, nodes) == agony.total(numbered, best)
+  require agony.is_answer(ranges, numbered, best), is_assignment(edges, other, max_levels)
+  require total_penalty_of(edges, nodes) == agony.total(numbered, best)
   require every number, level in best { nodes.value_at(number) == level }
   claim beats(edges, nodes, other)
 
   by_number = nodes.keys().map(node => other.get(node) else 0)
   totals_match(edges, nodes, numbered, other, by_number)
-}
-
-proof fn one_level_costs_the_weight<Node: Key + Copy + Owned>(
-  edges: [Edge<Node>],
-  nodes: Map<Node, Int>,
-  numbered: [agony.Edge],
-  best: [Int],
-  max_levels: Int?,
-) {
-  require is_numbering(edges, nodes, numbered), best.size == nodes.size, (max_levels else 1) >= 1
-  require agony.is_best(numbered, best, max_levels)
-  claim 0 <= agony.total(numbered, best) <= edges.sum(edge => edge.weight)
-
-  flat = Map<Node, Int>()
-  zeros = best.map(_ => 0)
-  totals_match(edges, nodes, numbered, flat, zeros)
 }
 
 proof fn loops_match<Node: Key + Owned>(

@@ -13,99 +13,109 @@ import ./primal_dual { Solution }
 
 pub data Edge { from: Size, to: Size, weight: Int } where weight >= 0
 
-// An edge brings at most two nodes, and a level limit adds two links for each node. So with this
+pub const max_floor = 1_000_000
+pub const no_ceiling = Int.max_value()
+
+// The levels that a node may have, including both ends. A level limit is a ceiling for every node.
+pub data Range { floor: Int, ceiling: Int } where 0 <= floor <= max_floor and floor <= ceiling
+
+// An edge brings at most two nodes, and ceilings add at most two links for each node. So with this
 // many edges, there are at most 5/8 as many links as the circulation solver takes.
 pub const max_edges = duality.max_size / 16
 
-// The links that enforce a level limit have to outweigh all the edges together.
+// The links that enforce the ranges have to outweigh the penalty of every node on its floor.
 const unbreakable = Int.max_value()
 pub const max_total_weight = unbreakable - 1
 
-// Returns the lowest levels that have the least agony.
-pub fn best_levels(node_count: Size, edges: [Edge], max_levels: Int?) -> List<Int> {
-  proved require is_rankable(node_count, edges, max_levels)
+// Returns the lowest levels that have the least agony. There's a range for each node.
+pub fn best_levels(ranges: [Range], edges: [Edge]) -> List<Int> {
+  proved require is_rankable(ranges, edges)
   claim never panics
   claim terminates
-  claim result.size == node_count and is_within(result, max_levels)
-  claim every level in result { 0 <= level < node_count }
-  claim is_best(edges, result, max_levels), wins_ties(edges, result, max_levels)
-  claim if max_levels is none and total(edges, result) > 0 { has_loop(edges) }
+  claim is_answer(ranges, edges, result)
+  claim if has_no_ceiling(ranges) and total(edges, result) > 0 { has_loop(edges) }
 
-  var links = edges.map(edge => link_of(edge))
-
-  // The lowest levels leave none empty, so a limit of one for each node can't matter.
-  limit = max_levels else node_count
-  if limit >= node_count {
-    solution = circulation.solve(node_count, links)
-    proof unlimited_answer(node_count, edges, solution, max_levels)
-    proof penalty_needs_a_loop(edges, solution.flows, solution.levels)
-    return take solution.levels
-  }
-
-  bounds = limit_links(node_count, limit)
-  proof flat_costs_the_weight(edges, bounds)
-  links.extend(bounds)
-  var solution = circulation.solve(node_count + 1, links)
-  proof limited_answer(node_count, edges, bounds, solution, limit)
-  solution.levels.truncate(node_count)
-  take solution.levels
+  links = links_for(ranges, edges)
+  proof model_is_solvable(ranges, edges, links)
+  solution = circulation.solve(ranges.size + 1, links)
+  levels = List.filled_by(ranges.size, node => ranges[node].floor + solution.levels[node])
+  proof solution_is_answer(ranges, edges, links, solution, levels)
+  proof if has_no_ceiling(ranges) { penalty_needs_a_loop(ranges, edges, links, solution, levels) }
+  levels
 }
 
-fn link_of(edge: Edge) -> Link {
-  Link { from: edge.from, to: edge.to, capacity: edge.weight, rise: 1 }
-}
-
-// An extra node marks level 0. No node before it may be below it, or `limit` levels above it.
-fn limit_links(ground: Size, limit: Int) -> List<Link> {
-  proved require 1 <= limit <= ground <= duality.max_size
+// The circulation problem measures each node from its own floor, so flat levels keep every range.
+// An extra node, the ground, stays on 0. It's only linked to the others if a ceiling needs it.
+fn links_for(ranges: [Range], edges: [Edge]) -> List<Link> {
+  proved require is_rankable(ranges, edges)
   claim never panics
-  claim result.size == 2 * ground, enforces_limit(result, ground, limit)
+  claim is_model(ranges, edges, result)
 
-  var links = List<Link>()
-  for node in 0..ground {
+  var links = edges.map(edge => Link {
+    from: edge.from,
+    to: edge.to,
+    capacity: edge.weight,
+    rise: 1 + ranges[edge.from].floor - ranges[edge.to].floor,
+  })
+
+  top = highest_needed(ranges)
+  if ranges.all(range => range.ceiling >= top) { return links }
+
+  ground = ranges.size
+  for node, range in ranges {
     links.push(Link { from: ground, to: node, capacity: unbreakable, rise: 0 })
-    links.push(Link { from: node, to: ground, capacity: unbreakable, rise: 1 - limit })
+    if range.ceiling < top {
+      rise = range.floor - range.ceiling
+      links.push(Link { from: node, to: ground, capacity: unbreakable, rise })
+    }
   }
 
   links
 }
 
-pub spec fn is_rankable(node_count: Int, edges: [Edge], max_levels: Int?) -> Bool {
-  (max_levels else 1) >= 1
-    and edges.size <= max_edges
-    and node_count <= 2 * max_edges
-    and (every edge in edges { edge.from < node_count and edge.to < node_count })
-    and edges.sum(edge => edge.weight) <= max_total_weight
+// The lowest levels leave none empty above the highest floor, so no node gets higher than this.
+fn highest_needed(ranges: [Range]) -> Int { highest_floor(ranges) + ranges.size - 1 }
+
+pub fn highest_floor(ranges: [Range]) -> Int {
+  claim never panics
+  claim every range in ranges { range.floor <= result }
+  claim result == 0 or any range in ranges { range.floor == result }
+
+  var highest = 0
+  for range in ranges { highest = max(highest, range.floor) }
+
+  highest
 }
 
-// No other levels that do as well have any node lower, unless they go below 0.
-pub spec fn wins_ties(edges: [Edge], levels: [Int], max_levels: Int?) -> Bool {
-  every other: List<Int> {
-    if other.size == levels.size and is_within(other, max_levels) { wins_tie(edges, levels, other) }
-  }
+pub spec fn is_rankable(ranges: [Range], edges: [Edge]) -> Bool {
+  edges.size <= max_edges
+    and ranges.size <= 2 * max_edges
+    and (every edge in edges { edge.from < ranges.size and edge.to < ranges.size })
+    and edges.sum(edge => edge.weight) * (highest_floor(ranges) + 1) <= max_total_weight
 }
 
-pub spec fn wins_tie(edges: [Edge], levels: [Int], other: [Int]) -> Bool {
-  if (every level in other { level >= 0 }) and total(edges, other) <= total(edges, levels) {
-    every node, level in levels { level <= (other.get(node) else 0) }
-  } else {
-    true
-  }
-}
-
-// No other levels within the limit have a lower total penalty.
-pub spec fn is_best(edges: [Edge], levels: [Int], max_levels: Int?) -> Bool {
-  every other: List<Int> {
-    if other.size == levels.size and is_within(other, max_levels) {
-      total(edges, levels) <= total(edges, other)
+pub spec fn is_answer(ranges: [Range], edges: [Edge], levels: [Int]) -> Bool {
+  is_within(levels, ranges)
+    and (every level in levels { level < max_floor + ranges.size })
+    and total(edges, levels) <= edges.sum(edge => edge.weight) * (highest_floor(ranges) + 1)
+    and every other: List<Int> {
+      if is_within(other, ranges) { beats(edges, levels, other) }
     }
-  }
 }
 
-pub spec fn is_within(levels: [Int], max_levels: Int?) -> Bool {
-  every level in levels {
-    if max_levels is some(limit) { 0 <= level < limit }
-  }
+// The levels cost less than the others, or else cost the same and have no node higher.
+pub spec fn beats(edges: [Edge], levels: [Int], other: [Int]) -> Bool {
+  saving = total(edges, other) - total(edges, levels)
+  saving > 0 or (saving == 0 and every node, level in levels { level <= (other.get(node) else 0) })
+}
+
+pub spec fn is_within(levels: [Int], ranges: [Range]) -> Bool {
+  levels.size == ranges.size
+    and every node, range in ranges { range.floor <= levels[node] <= range.ceiling }
+}
+
+pub spec fn has_no_ceiling(ranges: [Range]) -> Bool {
+  every range in ranges { range.ceiling == no_ceiling }
 }
 
 // How many levels an edge falls. It's negative if the edge climbs.

@@ -17,8 +17,8 @@ fn plain_agony(edges: [Edge], levels: [Int]) -> i128 {
 }
 
 // Tries every assignment, and returns each node's lowest level among the best ones.
-fn plain_best_levels(nodes: Size, edges: [Edge], level_count: Int) -> List<Int> {
-  var least = i128.max_value(), lowest = List<Int>(), levels = List.filled(nodes, 0)
+fn plain_best_levels(ranges: [Range], edges: [Edge]) -> List<Int> {
+  var least = i128.max_value(), lowest = List<Int>(), levels = ranges.map(range => range.floor)
   loop {
     total = plain_agony(edges, levels)
     if total < least { (least, lowest) = (total, copy levels) }
@@ -26,16 +26,28 @@ fn plain_best_levels(nodes: Size, edges: [Edge], level_count: Int) -> List<Int> 
       for node, level in levels { lowest[node] = min(lowest[node], level) }
     }
 
-    next = levels.find_where(level => level < level_count - 1) else return lowest
+    var next = 0
+    while next < levels.size and levels[next] == ranges[next].ceiling {
+      levels[next] = ranges[next].floor
+      next += 1
+    }
+
+    if next == levels.size { return lowest }
     levels[next] += 1
-    levels[..next].fill(0)
   }
+}
+
+fn limited(nodes: Size, limit: Int?) -> List<Range> {
+  List.filled(nodes, Range {
+    floor: 0,
+    ceiling: if limit is some(count) { count - 1 } else { no_ceiling },
+  })
 }
 
 test "it agrees with trying every assignment" (sample: List<SmallEdge>, limit: Limit?) {
   edges = sample.map(edge => Edge { from: edge.from, to: edge.to, weight: edge.weight })
-  expected = plain_best_levels(node_count, edges, limit else node_count)
-  expect best_levels(node_count, edges, limit) == expected
+  expected = plain_best_levels(limited(node_count, limit else node_count), edges)
+  expect best_levels(limited(node_count, limit), edges) == expected
 }
 
 test "it does so on every graph of three nodes, with light weights and with the heaviest" {
@@ -53,10 +65,34 @@ test "it does so on every graph of three nodes, with light weights and with the 
       for edit edge in edges { edge.weight *= max_total_weight / total }
     }
 
-    expect best_levels(3, edges, limit) == plain_best_levels(3, edges, limit)
+    expect best_levels(limited(3, limit), edges) == plain_best_levels(limited(3, limit), edges)
   }
 }
 
 test "the heaviest edge doesn't break the limit" {
-  expect best_levels(2, [Edge { from: 0, to: 1, weight: max_total_weight }], 1) == [0, 0]
+  expect best_levels(limited(2, 1), [Edge { from: 0, to: 1, weight: max_total_weight }]) == [0, 0]
+}
+
+type Step = Int where 0 <= it <= 3
+data SmallRange { floor: Step, width: Step? }
+
+test "with a range for each node, it agrees with trying every assignment" (
+  sample: List<SmallEdge>,
+  small_ranges: [SmallRange; 4],
+  is_heavy: Bool,
+) {
+  ranges = small_ranges[..].map(range => Range {
+    floor: range.floor,
+    ceiling: if range.width is some(width) { range.floor + width } else { no_ceiling },
+  })
+
+  var edges = sample.map(edge => Edge { from: edge.from % 4, to: edge.to % 4, weight: edge.weight })
+  worst = edges.sum(edge => edge.weight) * (highest_floor(ranges) + 1)
+  if is_heavy and worst > 0 {
+    for edit edge in edges { edge.weight *= max_total_weight / worst }
+  }
+
+  // Four nodes above a floor of 3 only reach level 6.
+  tried = ranges.map(range => Range { ..range, ceiling: min(range.ceiling, 7) })
+  expect best_levels(ranges, edges) == plain_best_levels(tried, edges)
 }

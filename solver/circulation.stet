@@ -11,6 +11,7 @@ pub fn solve(node_count: Size, links: [Link]) -> Solution {
   claim never panics
   claim terminates
   claim result.solves(node_count, links), is_lowest(links, result.flows, result.levels)
+  claim every level in result.levels { level <= lowest.max_level }
 
   // Flow can't circulate between components, so only the links inside them need the slow part.
   components = strong.of_links(node_count, links)

@@ -11,6 +11,9 @@ import ./components as strong { Components }
 import ./duality { Link, agrees, climb, link_agrees, max_size }
 import ./frontier { Frontier }
 
+// Each node adds at most one rise, so no level passes this.
+pub const max_level = max_size * max_size
+
 // No levels that agree with the flows have any node lower, unless they go below 0.
 pub spec fn is_lowest(links: [Link], flows: [Int], levels: [Int]) -> Bool {
   opaque
@@ -52,7 +55,7 @@ pub fn agreeing_levels(
   proved require is_guided(links, flows, components.labels, guide)
   claim never panics
   claim terminates
-  claim result.size == guide.size, every level in result { level >= 0 }
+  claim result.size == guide.size, every level in result { 0 <= level <= max_level }
   claim agrees(links, flows, result), is_lowest(links, flows, result)
 
   both_ways = links_by_node(guide.size, links)
@@ -107,7 +110,7 @@ inline fn Lifting.settle_component(edit self, demands: Demands, component: Size,
     @waiting.push(node, demands.guide[node] - @levels[node])
   }
 
-  spec var floor = -max_size * max_size
+  spec var floor = -max_level
   while @waiting.pop() is some(visit) {
     invariant @is_sound(demands),
       @is_split(demands, component, floor),

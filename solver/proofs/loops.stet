@@ -1,27 +1,38 @@
-// Proves that with no level limit, only a graph with a loop has a penalty.
+// Proves that with no ceiling, only a graph with a loop has a penalty.
 //
 // An edge with a penalty carries flow. Every node sends on what it receives, so the flow can be
 // followed from edge to edge, and it has to come back to one that it has already used.
 
 part of agony
 
-spec fn is_solved(edges: [Edge], flows: [Int], levels: [Int]) -> Bool {
-  duality.joins(links_of(edges), levels.size)
-    and duality.circulates(links_of(edges), flows, levels.size)
-    and duality.agrees(links_of(edges), flows, levels)
-}
-
-proof fn penalty_needs_a_loop(edges: [Edge], flows: [Int], levels: [Int]) {
-  require is_solved(edges, flows, levels)
-  claim if total(edges, levels) > 0 { has_loop(edges) }
-
-  if edges.find_where(edge => penalty(edge, levels) > 0) is some(first) {
-    follow_flow(edges, flows, levels, [first])
+// Each link joins the same nodes as its edge, and every node sends on what it receives.
+spec fn is_flow_on(edges: [Edge], links: [Link], flows: [Int]) -> Bool {
+  links.size == edges.size and flows.size == edges.size and every index, edge in edges {
+    links[index].from == edge.from
+      and links[index].to == edge.to
+      and flows[index] >= 0
+      and duality.inflow(links, flows, links.size, edge.to) == 0
   }
 }
 
-proof fn follow_flow(edges: [Edge], flows: [Int], levels: [Int], steps: [Int]) {
-  require is_solved(edges, flows, levels)
+proof fn penalty_needs_a_loop(
+  ranges: [Range],
+  edges: [Edge],
+  links: [Link],
+  solution: Solution,
+  levels: [Int],
+) {
+  require is_solved(ranges, edges, links, solution), has_no_ceiling(ranges)
+  require are_heights(solution.levels, levels, ranges)
+  claim if total(edges, levels) > 0 { has_loop(edges) }
+
+  if edges.find_where(edge => penalty(edge, levels) > 0) is some(first) {
+    follow_flow(edges, links, solution.flows, [first])
+  }
+}
+
+proof fn follow_flow(edges: [Edge], links: [Link], flows: [Int], steps: [Int]) {
+  require is_flow_on(edges, links, flows)
   require is_walk(edges, steps), steps.all_distinct(step => step), flows[steps[steps.size - 1]] > 0
   claim has_loop(edges)
   decreases edges.size - steps.size
@@ -31,11 +42,11 @@ proof fn follow_flow(edges: [Edge], flows: [Int], levels: [Int], steps: [Int]) {
   pigeonhole_in_range(steps, step => step, 0, edges.size)
   next = way_out(edges, flows, edges.size, node)
   if next < 0 {
-    dead_end_has_excess(edges, flows, edges.size, last)
+    dead_end_has_excess(edges, links, flows, edges.size, last)
   } else if steps.find(next) is some(at) {
     found_loop(edges, steps[at..])
   } else {
-    follow_flow(edges, flows, levels, steps + [next])
+    follow_flow(edges, links, flows, steps + [next])
   }
 }
 
@@ -57,13 +68,12 @@ spec fn way_out(edges: [Edge], flows: [Int], count: Int, node: Int) -> Int {
   way_out(edges, flows, count - 1, node)
 }
 
-proof fn dead_end_has_excess(edges: [Edge], flows: [Int], count: Int, way_in: Int) {
-  require flows.size == edges.size, 0 <= count <= edges.size, 0 <= way_in < edges.size
-  require every flow in flows { flow >= 0 }
+proof fn dead_end_has_excess(edges: [Edge], links: [Link], flows: [Int], count: Int, way_in: Int) {
+  require is_flow_on(edges, links, flows), 0 <= count <= edges.size, 0 <= way_in < edges.size
   require way_out(edges, flows, count, edges[way_in].to) < 0
-  claim duality.inflow(links_of(edges), flows, count, edges[way_in].to)
+  claim duality.inflow(links, flows, count, edges[way_in].to)
     >= if way_in < count { flows[way_in] } else { 0 }
   decreases count
 
-  if count > 0 { dead_end_has_excess(edges, flows, count - 1, way_in) }
+  if count > 0 { dead_end_has_excess(edges, links, flows, count - 1, way_in) }
 }
