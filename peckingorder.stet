@@ -6,21 +6,27 @@
 
 pub module
 
-part proofs/naming
+part entry_rules, proofs/naming
 
 import ./solver/agony
 
-// The most edges that `rank` takes. The solver numbers its own edges with 32 bits.
+// The most edges and entries that a ranking takes. The solver numbers its own edges with 32 bits.
 pub const max_edges: Int = agony.max_edges
 
 // The most that the weights may add up to. Every penalty then fits in an Int.
 pub const max_total_weight: Int = agony.max_total_weight
 
+// The highest floor or ceiling that an entry may give.
+pub const max_bound: Int = agony.max_floor
+
 // These are the limits that README.md gives.
-claim max_edges == 1 << 26 and max_total_weight == (1 << 63) - 2
+claim max_edges == 1 << 26 and max_total_weight == (1 << 63) - 2 and max_bound == 1_000_000
 
 // Says that `to` belongs above `from`. A node is any value that can be a Map's key.
 pub data Edge<Node: Owned> { from: Node, to: Node, weight: Int = 1 }
+
+// What's known of a node's level. Both bounds are inclusive, so equal ones pin the node.
+pub data Entry<Node: Owned> { node: Node, floor: Int? = none, ceiling: Int? = none }
 
 // An edge that fails to climb.
 pub data Offender {
@@ -32,7 +38,7 @@ pub data Offender {
 }
 
 pub data Hierarchy<Node: Key + Owned> {
-  // Each node's level, in the order that the edges first name them.
+  // Each node's level, in the order that the edges, and then the entries, first name them.
   levels: Map<Node, Int>,
   // The edges that fail to climb, in the order they were given.
   offenders: List<Offender>,
@@ -49,6 +55,21 @@ Problem is Shown {
       :too_many_edges => "there are more than {max_edges} edges"
       :negative_weight(index) => "edge {index} has a negative weight"
       :too_heavy => "the weights add up to more than {max_total_weight}"
+    }
+  }
+}
+
+// These aren't cases of `Problem`, so that a caller of `rank` needn't handle them. A Size is the
+// entry's position in its list.
+pub type EntryProblem = out_of_range(Size) | no_level_left(Size) | too_heavy_for_floors
+
+EntryProblem is Shown {
+  fn text(self) -> Text {
+    match self {
+      :out_of_range(index) => "entry {index} has a floor or a ceiling outside 0 to {max_bound}"
+      :no_level_left(index) => "entry {index} leaves its node no level"
+      :too_heavy_for_floors =>
+        "the total weight, times one more than the highest floor, is more than {max_total_weight}"
     }
   }
 }
@@ -95,52 +116,91 @@ pub fn rank<Node: Key + Copy + Owned>(
   claim if succeeds { result.total_weight == edges.sum(edge => edge.weight) }
   claim if succeeds { 0 <= result.total_penalty <= result.total_weight }
 
-  if max_levels is some(limit) and limit < 1 { fail :limit_below_one }
-  if edges.size > max_edges { fail :too_many_edges }
-  total_weight = add_weights(edges)
-
-  (nodes, numbered) = number_nodes(edges)
-  proof weights_match(edges, nodes, numbered)
-  ceiling = if max_levels is some(limit) { limit - 1 } else { agony.no_ceiling }
-  ranges = List.filled(nodes.size, agony.Range { floor: 0, ceiling })
-  best = agony.best_levels(ranges, numbered)
-  levels = with_levels(nodes, best)
-  offenders = find_offenders(numbered, best)
-  total_penalty = offenders.sum(offender => offender.penalty)
-
-  proof totals_match(edges, levels, numbered, levels, best)
-  proof loops_match(edges, levels, numbered)
-  prove every other: Map<Node, Int> {
-    if is_assignment(edges, other, max_levels) { beats(edges, levels, other) }
-  } by {
-    beats_by_name(edges, levels, numbered, ranges, best, max_levels, other)
-  }
-
-  Hierarchy { levels, offenders, total_penalty, total_weight }
+  rank_with(edges, [], max_levels) catch EntryProblem(_) { never }
 }
 
-// How hierarchical the graph is, from 0 to 1. It's 1 if there's no penalty, and 0 if no levels do
-// better than leaving every node on the same one, which costs the total weight.
+// Like `rank`, but only considers the assignments that keep every entry.
+pub fn rank_with<Node: Key + Copy + Owned>(
+  edges: [Edge<Node>],
+  entries: [Entry<Node>],
+  max_levels: Int? = none,
+) -> Hierarchy<Node> fails Problem | EntryProblem {
+  claim never panics
+  claim terminates
+  claim succeeds == is_rankable_with(edges, entries, max_levels)
+  claim if fails Problem(problem) { is_first_problem_with(edges, entries, max_levels, problem) }
+  claim if fails EntryProblem(problem) {
+    is_first_entry_problem(edges, entries, max_levels, problem)
+  }
+
+  claim if succeeds { is_ranking(edges, entries, max_levels, result) }
+
+  graph = checked_graph(edges, entries, max_levels)
+  best = agony.best_levels(graph.ranges, graph.edges)
+  hierarchy_of(graph, best)
+}
+
+// How hierarchical the graph is, from 0 to 1. It's 1 if there's no penalty, and 0 if the penalty is
+// at least the total weight, which is what leaving every node on the same level costs.
 pub fn Hierarchy.score(self) -> F64 {
-  // `rank` is proved to return totals like these.
-  spec is_ranked = 0 <= @total_penalty <= @total_weight
+  // A ranking is proved to have totals like these.
+  spec is_ranked = @total_penalty >= 0 and @total_weight >= 0
 
   claim never panics
   claim if is_ranked { 0.0 <= result <= 1.0 }
   claim if @total_penalty == 0 { result == 1.0 }
   claim if is_ranked {
-    (result == 0.0) == (@total_penalty > 0 and @total_penalty == @total_weight)
+    (result == 0.0) == (@total_penalty > 0 and @total_penalty >= @total_weight)
   }
 
-  claim if is_ranked and @total_weight > 0 {
+  claim if 0 <= @total_penalty <= @total_weight and @total_weight > 0 {
     (result - (1.0 - F64(@total_penalty) / F64(@total_weight))).abs() <= 1e-14
   }
 
   if @total_penalty == 0 {
     1.0
+  } else if @total_penalty > @total_weight {
+    0.0
   } else {
     F64(i128(@total_weight) - @total_penalty) / F64(@total_weight)
   }
+}
+
+// What the solver is given. A node's number is its position in `nodes`.
+type Graph<Node: Key + Owned> {
+  nodes: Map<Node, Int>,
+  edges: List<agony.Edge>,
+  ranges: List<agony.Range>,
+  total_weight: Int,
+}
+
+fn checked_graph<Node: Key + Copy + Owned>(
+  edges: [Edge<Node>],
+  entries: [Entry<Node>],
+  max_levels: Int?,
+) -> Graph<Node> fails Problem | EntryProblem {
+  claim never panics
+  claim terminates
+  claim succeeds == is_rankable_with(edges, entries, max_levels)
+  claim if fails Problem(problem) { is_first_problem_with(edges, entries, max_levels, problem) }
+  claim if fails EntryProblem(problem) {
+    is_first_entry_problem(edges, entries, max_levels, problem)
+  }
+
+  claim if succeeds { is_graph_of(edges, entries, max_levels, result) }
+
+  if max_levels is some(limit) and limit < 1 { fail Problem.limit_below_one }
+  if edges.size + entries.size > max_edges { fail Problem.too_many_edges }
+  total_weight = add_weights(edges)
+
+  (named, numbered) = number_nodes(edges)
+  var nodes = named
+  ranges = apply_entries(edit nodes, entries, max_levels)
+  if i128(total_weight) * (agony.highest_floor(ranges) + 1) > max_total_weight {
+    fail EntryProblem.too_heavy_for_floors
+  }
+
+  Graph { nodes, edges: numbered, ranges, total_weight }
 }
 
 fn add_weights<Node: Owned>(edges: [Edge<Node>]) -> Int fails Problem {
@@ -178,6 +238,47 @@ fn number_nodes<Node: Key + Copy + Owned>(
   }
 
   (nodes, numbered)
+}
+
+// Adds the nodes that only entries name, and returns the range of every node.
+fn apply_entries<Node: Key + Copy + Owned>(
+  edit nodes: Map<Node, Int>,
+  entries: [Entry<Node>],
+  max_levels: Int?,
+) -> List<agony.Range> fails EntryProblem {
+  proved require (max_levels else 1) >= 1, nodes.size + entries.size <= 2 * max_edges
+  claim never panics
+  claim succeeds == has_fit_entries(entries, max_levels)
+  claim if fails problem { is_first_bad_entry(entries, max_levels, problem) }
+  claim if succeeds { are_ranges_of(entries, max_levels, nodes, result) }
+
+  top = if max_levels is some(limit) { limit - 1 } else { agony.no_ceiling }
+  any_level = agony.Range { floor: 0, ceiling: top }
+  var ranges = List.filled(nodes.size, any_level)
+  for index, entry in entries {
+    if not (is_bound(entry.floor) and is_bound(entry.ceiling)) { fail :out_of_range(index) }
+
+    number = nodes.position_or_insert(entry.node, 0)
+    if number == ranges.size { ranges.push(any_level) }
+    floor = max(ranges[number].floor, entry.floor else 0)
+    ceiling = min(ranges[number].ceiling, entry.ceiling else top)
+    if floor > ceiling { fail :no_level_left(index) }
+    ranges[number] = agony.Range { floor, ceiling }
+  }
+
+  ranges
+}
+
+fn is_bound(bound: Int?) -> Bool { 0 <= (bound else 0) <= max_bound }
+
+fn hierarchy_of<Node: Key + Owned>(take graph: Graph<Node>, levels: [Int]) -> Hierarchy<Node> {
+  offenders = find_offenders(graph.edges, levels)
+  Hierarchy {
+    levels: with_levels(take graph.nodes, levels),
+    total_penalty: offenders.sum(offender => offender.penalty),
+    total_weight: graph.total_weight,
+    offenders,
+  }
 }
 
 fn with_levels<Node: Key + Owned>(take nodes: Map<Node, Int>, levels: [Int]) -> Map<Node, Int> {

@@ -61,33 +61,48 @@ proof fn weights_match<Node: Key + Owned>(
   claim numbered.sum(edge => edge.weight) == edges.sum(edge => edge.weight)
 }
 
-// The levels cost less than the others, or else cost the same and have no node higher.
-spec fn beats<Node: Key + Owned>(
-  edges: [Edge<Node>],
-  levels: Map<Node, Int>,
-  other: Map<Node, Int>,
+// Each node's range has just the levels that are open to it.
+spec fn are_ranges_of<Node: Key + Owned>(
+  entries: [Entry<Node>],
+  max_levels: Int?,
+  nodes: Map<Node, Int>,
+  ranges: [agony.Range],
 ) -> Bool {
-  saving = total_penalty_of(edges, other) - total_penalty_of(edges, levels)
-  saving > 0 or (saving == 0 and is_nowhere_above(levels, other))
+  ranges.size == nodes.size
+    and (every entry in entries { nodes.has(entry.node) })
+    and every number, range in ranges {
+      is_range_of(entries, max_levels, nodes.key_at(number), range)
+    }
 }
 
-proof fn beats_by_name<Node: Key + Copy + Owned>(
-  edges: [Edge<Node>],
-  nodes: Map<Node, Int>,
-  numbered: [agony.Edge],
-  ranges: [agony.Range],
-  best: [Int],
+spec fn is_range_of<Node: Key + Owned>(
+  entries: [Entry<Node>],
   max_levels: Int?,
-  other: Map<Node, Int>,
-) {
-  require is_numbering(edges, nodes, numbered), best.size == nodes.size, (max_levels else 1) >= 1
-  require agony.is_answer(ranges, numbered, best), is_assignment(edges, other, max_levels)
-  require total_penalty_of(edges, nodes) == agony.total(numbered, best)
-  require every number, level in best { nodes.value_at(number) == level }
-  claim beats(edges, nodes, other)
+  node: Node,
+  range: agony.Range,
+) -> Bool {
+  top = if max_levels is some(limit) { limit - 1 } else { agony.no_ceiling }
+  range.ceiling <= top
+    and (every entry in entries {
+      entry.node != node or (allows(entry, range.floor) and allows(entry, range.ceiling))
+    })
+    and (range.floor == 0
+      or any entry in entries { entry.node == node and entry.floor == range.floor })
+    and (range.ceiling == top
+      or any entry in entries { entry.node == node and entry.ceiling == range.ceiling })
+}
 
-  by_number = nodes.keys().map(node => other.get(node) else 0)
-  totals_match(edges, nodes, numbered, other, by_number)
+spec fn is_graph_of<Node: Key + Owned>(
+  edges: [Edge<Node>],
+  entries: [Entry<Node>],
+  max_levels: Int?,
+  graph: Graph<Node>,
+) -> Bool {
+  agony.is_rankable(graph.ranges, graph.edges)
+    and is_numbering(edges, graph.nodes, graph.edges)
+    and has_keys(graph.nodes, with_entry_nodes(named_nodes(edges), entries))
+    and are_ranges_of(entries, max_levels, graph.nodes, graph.ranges)
+    and graph.total_weight == edges.sum(edge => edge.weight)
 }
 
 proof fn loops_match<Node: Key + Owned>(

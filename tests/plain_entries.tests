@@ -1,0 +1,84 @@
+// Compares rankings that have entries with trying every assignment of four nodes.
+import peckingorder { Edge, Entry, EntryProblem, rank_with }
+
+const node_count = 4
+
+// No best level is above 7, and this leaves one to spare.
+const level_count = 9
+
+type Node = Int where 0 <= it < node_count
+type Bound = Int where 0 <= it <= 4
+type Limit = Int where 1 <= it <= level_count
+type Weight = Int where 0 <= it <= 4
+
+data Sample {
+  edges: List<(Node, Node, Weight)>,
+  entries: [(Node, Bound?, Bound?); 4],
+  limit: Limit?,
+}
+
+fn Sample.edge_list(self) -> List<Edge<Int>> {
+  @edges.map(((from, to, weight)) => Edge<Int> { from, to, weight })
+}
+
+// The entries at the end have no bounds, and see that every node is named.
+fn Sample.entry_list(self) -> List<Entry<Int>> {
+  @entries[..].map(((node, floor, ceiling)) => Entry<Int> { node, floor, ceiling })
+    + List.filled_by(node_count, node => Entry<Int> { node })
+}
+
+fn keeps(entries: [Entry<Int>], node: Int, level: Int) -> Bool {
+  not entries.any(
+    entry => entry.node == node
+      and ((entry.floor is some(floor) and level < floor)
+        or (entry.ceiling is some(ceiling) and level > ceiling))
+  )
+}
+
+fn open_levels(entries: [Entry<Int>], limit: Int?, node: Int) -> List<Int> {
+  List
+    .filled_by(limit else level_count, level => Int(level))
+    .filter(level => keeps(entries, node, level))
+}
+
+fn plain_total(edges: [Edge<Int>], levels: [Int]) -> Int {
+  edges.sum(edge => edge.weight * max(levels[edge.from] - levels[edge.to] + 1, 0))
+}
+
+fn best_assignments(edges: [Edge<Int>], entries: [Entry<Int>], limit: Int?) -> List<List<Int>> {
+  var all: List<List<Int>> = [[]]
+  for node in 0..node_count {
+    open = open_levels(entries, limit, node)
+    all = all.flat_map(levels => open.map(level => levels + [level]))
+  }
+
+  least = all.map(levels => plain_total(edges, levels)).min()
+  all.filter(levels => plain_total(edges, levels) == least)
+}
+
+// Checks that each entry that leaves its node no level is refused in turn, and returns the others.
+fn without_refused(sample: Sample) -> List<Entry<Int>> {
+  var entries = sample.entry_list(), index = 0
+  while index < entries.size {
+    if open_levels(entries[..index + 1], sample.limit, entries[index].node).is_empty() {
+      expect rank_with(sample.edge_list(), entries, sample.limit) fails EntryProblem.no_level_left(
+        index
+      )
+      _ = entries.remove(index)
+    } else {
+      index += 1
+    }
+  }
+
+  entries
+}
+
+test "each node gets the lowest level that it has in any best assignment" (sample: Sample) {
+  (edges, entries) = (sample.edge_list(), without_refused(sample))
+  best = best_assignments(edges, entries, sample.limit)
+  hierarchy = rank_with(edges, entries, sample.limit)
+  expect hierarchy.total_penalty == plain_total(edges, best[0])
+  for node in 0..node_count {
+    expect hierarchy.levels[node] == best.map(levels => levels[node]).min()
+  }
+}
