@@ -1,4 +1,5 @@
-// The definitions that the claims about entries are written in. They build on those for `rank`.
+// The definitions that the claims about entries and highest levels are written in. They build on
+// those for `rank`.
 
 part of peckingorder
 
@@ -141,6 +142,34 @@ pub spec fn beats<Node: Key + Owned>(
 ) -> Bool {
   saving = total_penalty_of(edges, other) - total_penalty_of(edges, levels)
   saving > 0 or (saving == 0 and is_nowhere_above(levels, other))
+}
+
+// `highest` is an alternative to the levels, and no other one puts any node higher.
+pub spec fn are_highest<Node: Key + Owned>(
+  edges: [Edge<Node>],
+  entries: [Entry<Node>],
+  max_levels: Int?,
+  levels: Map<Node, Int>,
+  highest: Map<Node, Int>,
+) -> Bool {
+  is_alternative(edges, entries, max_levels, levels, highest) and every other: Map<Node, Int> {
+    if is_alternative(edges, entries, max_levels, levels, other) {
+      every node, level in highest { (other.get(node) else 0) <= level }
+    }
+  }
+}
+
+// The other levels are allowed and equally good, and none is above the top one of `levels`.
+pub spec fn is_alternative<Node: Key + Owned>(
+  edges: [Edge<Node>],
+  entries: [Entry<Node>],
+  max_levels: Int?,
+  levels: Map<Node, Int>,
+  other: Map<Node, Int>,
+) -> Bool {
+  is_allowed(edges, entries, max_levels, other)
+    and total_penalty_of(edges, other) == total_penalty_of(edges, levels)
+    and every _, level in other { level <= (levels.values().max() else 0) }
 }
 
 // Adds each node that only the entries name, once, in the order that they first do.

@@ -136,8 +136,36 @@ pub fn rank_with<Node: Key + Copy + Owned>(
   claim if succeeds { is_ranking(edges, entries, max_levels, result) }
 
   graph = checked_graph(edges, entries, max_levels)
-  best = agony.best_levels(graph.ranges, graph.edges)
-  hierarchy_of(graph, best)
+  optimum = agony.solve(graph.ranges, graph.edges)
+  hierarchy_of(graph, optimum.levels)
+}
+
+// Returns what `rank_with` does, and each node's highest level, in the same order of nodes. That's
+// the highest that it has in any equally good assignment that's no taller than the answer. A node
+// is free to move just when that differs from its level, though others may have to move with it.
+pub fn rank_with_highest<Node: Key + Copy + Owned>(
+  edges: [Edge<Node>],
+  entries: [Entry<Node>] = [],
+  max_levels: Int? = none,
+) -> (Hierarchy<Node>, Map<Node, Int>) fails Problem | EntryProblem {
+  claim never panics
+  claim terminates
+  claim succeeds == is_rankable_with(edges, entries, max_levels)
+  claim if fails Problem(problem) { is_first_problem_with(edges, entries, max_levels, problem) }
+  claim if fails EntryProblem(problem) {
+    is_first_entry_problem(edges, entries, max_levels, problem)
+  }
+
+  claim if succeeds { is_ranking(edges, entries, max_levels, result.0) }
+  claim if succeeds { has_keys(result.1, result.0.levels.keys()) }
+  claim if succeeds {
+    are_highest(edges, entries, max_levels, result.0.levels, result.1)
+  }
+
+  graph = checked_graph(edges, entries, max_levels)
+  optimum = agony.solve(graph.ranges, graph.edges)
+  highest = with_levels(graph.nodes, optimum.highest_levels(graph.ranges, graph.edges))
+  (hierarchy_of(graph, optimum.levels), highest)
 }
 
 // How hierarchical the graph is, from 0 to 1. It's 1 if there's no penalty, and 0 if the penalty is

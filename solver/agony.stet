@@ -8,6 +8,7 @@ part proofs/agony, proofs/loops
 
 import ./circulation
 import ./duality { Link, cost }
+import ./highest
 import ./lowest
 import ./primal_dual { Solution }
 
@@ -27,21 +28,41 @@ pub const max_edges = duality.max_size / 16
 const unbreakable = Int.max_value()
 pub const max_total_weight = unbreakable - 1
 
-// Returns the lowest levels that have the least agony. There's a range for each node.
-pub fn best_levels(ranges: [Range], edges: [Edge]) -> List<Int> {
+// The lowest levels that have the least agony, and the circulation that shows they do.
+pub type Optimum { pub readonly levels: List<Int>, links: List<Link>, solution: Solution }
+
+// There's a range for each node.
+pub fn solve(ranges: [Range], edges: [Edge]) -> Optimum {
   proved require is_rankable(ranges, edges)
   claim never panics
   claim terminates
-  claim is_answer(ranges, edges, result)
-  claim if has_no_ceiling(ranges) and total(edges, result) > 0 { has_loop(edges) }
+  claim result.is_for(ranges, edges), is_answer(ranges, edges, result.levels)
+  claim if has_no_ceiling(ranges) and total(edges, result.levels) > 0 { has_loop(edges) }
 
   links = links_for(ranges, edges)
   proof model_is_solvable(ranges, edges, links)
   solution = circulation.solve(ranges.size + 1, links)
-  levels = List.filled_by(ranges.size, node => ranges[node].floor + solution.levels[node])
+  levels = above_floors(ranges, solution.levels)
   proof solution_is_answer(ranges, edges, links, solution, levels)
   proof if has_no_ceiling(ranges) { penalty_needs_a_loop(ranges, edges, links, solution, levels) }
-  levels
+  Optimum { levels, links, solution }
+}
+
+// Returns the highest levels that do as well, and don't pass the top one that's in use. Levels do
+// as well just when they agree with the same flows, so nothing has to be solved again.
+pub fn Optimum.highest_levels(self, ranges: [Range], edges: [Edge]) -> List<Int> {
+  proved require @is_for(ranges, edges), is_answer(ranges, edges, @levels)
+  claim never panics
+  claim terminates
+  claim are_highest(ranges, edges, @levels, result)
+
+  top = @levels.max() else 0
+  caps = ranges.map(range => min(range.ceiling, top) - range.floor) + [0]
+  above_floors(ranges, highest.agreeing_levels(@links, @solution.flows, @solution.levels, caps))
+}
+
+fn above_floors(ranges: [Range], heights: [Int]) -> List<Int> {
+  List.filled_by(ranges.size, node => ranges[node].floor + heights[node])
 }
 
 // The circulation problem measures each node from its own floor, so flat levels keep every range.
@@ -81,10 +102,10 @@ pub fn highest_floor(ranges: [Range]) -> Int {
   claim every range in ranges { range.floor <= result }
   claim result == 0 or any range in ranges { range.floor == result }
 
-  var highest = 0
-  for range in ranges { highest = max(highest, range.floor) }
+  var floor = 0
+  for range in ranges { floor = max(floor, range.floor) }
 
-  highest
+  floor
 }
 
 pub spec fn is_rankable(ranges: [Range], edges: [Edge]) -> Bool {
@@ -107,6 +128,22 @@ pub spec fn is_answer(ranges: [Range], edges: [Edge], levels: [Int]) -> Bool {
 pub spec fn beats(edges: [Edge], levels: [Int], other: [Int]) -> Bool {
   saving = total(edges, other) - total(edges, levels)
   saving > 0 or (saving == 0 and every node, level in levels { level <= (other.get(node) else 0) })
+}
+
+// `raised` is an alternative to the levels, and no other one has any node higher.
+pub spec fn are_highest(ranges: [Range], edges: [Edge], levels: [Int], raised: [Int]) -> Bool {
+  is_alternative(ranges, edges, levels, raised) and every other: List<Int> {
+    if is_alternative(ranges, edges, levels, other) {
+      every node, level in other { level <= raised[node] }
+    }
+  }
+}
+
+// The other levels are within the ranges, cost the same, and are no taller.
+pub spec fn is_alternative(ranges: [Range], edges: [Edge], levels: [Int], other: [Int]) -> Bool {
+  is_within(other, ranges)
+    and total(edges, other) == total(edges, levels)
+    and every level in other { level <= (levels.max() else 0) }
 }
 
 pub spec fn is_within(levels: [Int], ranges: [Range]) -> Bool {

@@ -47,7 +47,7 @@ fn limited(nodes: Size, limit: Int?) -> List<Range> {
 test "it agrees with trying every assignment" (sample: List<SmallEdge>, limit: Limit?) {
   edges = sample.map(edge => Edge { from: edge.from, to: edge.to, weight: edge.weight })
   expected = plain_best_levels(limited(node_count, limit else node_count), edges)
-  expect best_levels(limited(node_count, limit), edges) == expected
+  expect solve(limited(node_count, limit), edges).levels == expected
 }
 
 test "it does so on every graph of three nodes, with light weights and with the heaviest" {
@@ -65,12 +65,12 @@ test "it does so on every graph of three nodes, with light weights and with the 
       for edit edge in edges { edge.weight *= max_total_weight / total }
     }
 
-    expect best_levels(limited(3, limit), edges) == plain_best_levels(limited(3, limit), edges)
+    expect solve(limited(3, limit), edges).levels == plain_best_levels(limited(3, limit), edges)
   }
 }
 
 test "the heaviest edge doesn't break the limit" {
-  expect best_levels(limited(2, 1), [Edge { from: 0, to: 1, weight: max_total_weight }]) == [0, 0]
+  expect solve(limited(2, 1), [Edge { from: 0, to: 1, weight: max_total_weight }]).levels == [0, 0]
 }
 
 type Step = Int where 0 <= it <= 3
@@ -94,5 +94,5 @@ test "with a range for each node, it agrees with trying every assignment" (
 
   // Four nodes above a floor of 3 only reach level 6.
   tried = ranges.map(range => Range { ..range, ceiling: min(range.ceiling, 7) })
-  expect best_levels(ranges, edges) == plain_best_levels(tried, edges)
+  expect solve(ranges, edges).levels == plain_best_levels(tried, edges)
 }

@@ -29,6 +29,19 @@ pub inline fn Components.members(self, component: Size) -> [u32] {
   @order[@starts[component]..@starts[component + 1]]
 }
 
+// Puts every node in one component.
+pub fn all_in_one(node_count: Size) -> Components {
+  proved require node_count <= max_size
+  claim never panics
+  claim result.labels.size == node_count, every label in result.labels { label == 0 }
+
+  Components {
+    labels: List.filled(node_count, u32(0)),
+    order: List.filled_by(node_count, node => u32(node)),
+    starts: [0, node_count],
+  }
+}
+
 const unlabeled: u32 = 0xffff_ffff
 
 pub fn of_links(node_count: Size, links: [Link]) -> Components {

@@ -1,5 +1,7 @@
-// Known levels: the answers, and the refusals.
-import peckingorder { Edge, Entry, EntryProblem, Offender, max_bound, rank, rank_with }
+// Known levels and highest levels: the answers, and the refusals.
+import peckingorder {
+  Edge, Entry, EntryProblem, Offender, max_bound, rank, rank_with, rank_with_highest,
+}
 
 fn edge(from: Str, to: Str, weight: Int = 1) -> Edge<Text> { Edge { from, to, weight } }
 
@@ -116,6 +118,47 @@ test "each problem with the entries has a message" {
   expect "{EntryProblem.no_level_left(2)}" == "entry 2 leaves its node no level"
   expect "{EntryProblem.too_heavy_for_floors}"
     == "the total weight, times one more than the highest floor, is more than 9223372036854775806"
+}
+
+fn highest_of(edges: [Edge<Text>], entries: [Entry<Text>], max_levels: Int? = none) -> List<Int> {
+  (hierarchy, highest) = rank_with_highest(edges, entries, max_levels)
+  expect hierarchy == rank_with(edges, entries, max_levels)
+  expect highest.keys() == hierarchy.levels.keys()
+  highest.values()
+}
+
+test "a short chain is free to rise as far as the top level, whatever the limit" {
+  (web, highest) = rank_with_highest(food_web(), max_levels: each(none, 10))
+  expect web.levels.values() == [0, 1, 2, 0, 1] and web.total_penalty == 0
+  expect highest.values() == [0, 1, 2, 1, 2]
+}
+
+test "the highest levels keep the entries and the limit" {
+  wren = entry("wren", floor: 2)
+  expect highest_of(food_web(), [wren]) == [1, 2, 3, 2, 3]
+  expect highest_of(food_web(), [wren, pin("grass", 0)]) == [0, 2, 3, 2, 3]
+  expect highest_of(food_web(), [wren], 3) == [0, 1, 2, 2, 2]
+
+  entries = [entry("z", 1, 5), entry("y"), entry("z", 2, 9), entry("b", ceiling: 1)]
+  expect highest_of([edge("a", "b")], entries) == [0, 1, 2, 2]
+}
+
+test "levels that the edges force aren't free to move" {
+  expect highest_of(fights(), [pin("Peg", 3)]) == [2, 3, 4]
+  expect highest_of(fights(), [entry("Ada", ceiling: 1)]) == [0, 0, 1]
+  expect highest_of([edge("a", "b", (1 << 62) - 1)], [pin("a", 1), pin("b", 0)]) == [1, 0]
+}
+
+test "a tie is free to go the other way, but no taller" {
+  highest = highest_of([edge("a", "b"), edge("b", "a")], [entry("a", floor: 1_000_000)])
+  expect highest == [1_000_000, 1_000_000]
+}
+
+test "asking for the highest levels changes no refusal, and needs no edges" {
+  expect rank_with_highest(fights(), max_levels: 0) fails :limit_below_one
+  expect rank_with_highest(fights(), [pin("Dot", 2)], 2) fails :no_level_left(0)
+  expect highest_of([], []).is_empty()
+  expect highest_of([], [pin("z", 2)]) == [2]
 }
 
 type Node = Int where 0 <= it < 12

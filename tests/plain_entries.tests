@@ -1,5 +1,5 @@
 // Compares rankings that have entries with trying every assignment of four nodes.
-import peckingorder { Edge, Entry, EntryProblem, rank_with }
+import peckingorder { Edge, Entry, EntryProblem, rank_with, rank_with_highest }
 
 const node_count = 4
 
@@ -80,5 +80,20 @@ test "each node gets the lowest level that it has in any best assignment" (sampl
   expect hierarchy.total_penalty == plain_total(edges, best[0])
   for node in 0..node_count {
     expect hierarchy.levels[node] == best.map(levels => levels[node]).min()
+  }
+}
+
+test "its highest level is the highest that it has in any that's no taller" (sample: Sample) {
+  edges = sample.edge_list()
+  entries = each(without_refused(sample), List.filled_by(node_count, node => Entry<Int> { node }))
+  (hierarchy, highest) = rank_with_highest(edges, entries, sample.limit)
+  expect hierarchy == rank_with(edges, entries, sample.limit)
+  expect highest.keys() == hierarchy.levels.keys()
+
+  top = hierarchy.levels.values().max() else 0
+  no_taller = best_assignments(edges, entries, sample.limit)
+    .filter(levels => levels.all(level => level <= top))
+  for node in 0..node_count {
+    expect highest[node] == no_taller.map(levels => levels[node]).max()
   }
 }

@@ -70,6 +70,10 @@ spec fn is_solved(ranges: [Range], edges: [Edge], links: [Link], solution: Solut
     and every level in solution.levels { level <= lowest.max_level }
 }
 
+pub spec fn Optimum.is_for(self, ranges: [Range], edges: [Edge]) -> Bool {
+  is_solved(ranges, edges, @links, @solution) and are_heights(@solution.levels, @levels, ranges)
+}
+
 // Levels that keep the bounds cost just their agony.
 proof fn cost_is_agony(
   ranges: [Range],

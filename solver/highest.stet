@@ -1,0 +1,51 @@
+// Finds the highest levels that agree with a circulation. If each node is measured down from its
+// cap, and each link is turned around, those are the lowest ones.
+
+import ./components as strong
+import ./duality { Link, agrees, max_size }
+import ./lowest
+
+// Caps and rises up to this much still give a `Rise` when they're turned around.
+pub const max_cap = max_size / 2
+
+// `guide` is any levels within the caps that agree with the flows.
+pub fn agreeing_levels(links: [Link], flows: [Int], guide: [Int], caps: [Int]) -> List<Int> {
+  proved require guide.size <= max_size,
+    2 * links.size <= max_size,
+    duality.joins(links, guide.size)
+  proved require caps.size == guide.size,
+    every node, cap in caps { 0 <= guide[node] <= cap <= max_cap }
+  proved require agrees(links, flows, guide),
+    every link in links { -max_cap <= link.rise <= max_cap }
+  claim never panics
+  claim terminates
+  claim result.size == guide.size,
+    every node, level in result { guide[node] <= level <= caps[node] }
+  claim agrees(links, flows, result), is_highest(links, flows, caps, result)
+
+  turned = links.map(link => Link {
+    ..link,
+    from: link.to,
+    to: link.from,
+    rise: link.rise + caps[link.from] - caps[link.to],
+  })
+
+  depths = lowest.agreeing_levels(turned, flows, strong.all_in_one(caps.size), flip(guide, caps))
+  flip(depths, caps)
+}
+
+// Turns levels into depths below the caps, or back.
+fn flip(levels: [Int], caps: [Int]) -> List<Int> {
+  List.filled_by(caps.size, node => caps[node] - levels[node])
+}
+
+// No levels from 0 to the caps that agree with the flows have any node higher.
+pub spec fn is_highest(links: [Link], flows: [Int], caps: [Int], levels: [Int]) -> Bool {
+  every other: List<Int> {
+    if other.size == levels.size == caps.size
+        and (every node, cap in caps { 0 <= other[node] <= cap })
+        and agrees(links, flows, other) {
+      every node, level in levels { other[node] <= level }
+    }
+  }
+}
