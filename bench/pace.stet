@@ -1,5 +1,5 @@
 // Holds `rank` to a pace that's measured on this machine, for the scripts that test its speed.
-import peckingorder { Edge, Hierarchy }
+import peckingorder { Edge, Entry, Hierarchy }
 import random
 import tasks
 
@@ -22,12 +22,13 @@ pub fn rank_within(
   name: Str,
   edges: [Edge<Int>],
   max_levels: Int?,
+  entries: [Entry<Int>] = [],
 ) -> Hierarchy<Int>? {
   start = Clock.monotonic()
   limits = tasks.Limits { cpu: :total(allowed) }
   hierarchy = tasks.isolated(
     limits: limits,
-    () => peckingorder.rank(edges, max_levels),
+    () => peckingorder.rank_with(edges, entries, max_levels),
   ) catch tasks.StopReport(report) {
     Console.print("{name}: stopped, with {allowed} allowed: {report}")
     return none

@@ -4,7 +4,7 @@
 // program whose nodes are of a recursive type, since comparing those can run out of stack.
 must not panic
 
-part proofs/agony, proofs/loops
+part guess, proofs/agony, proofs/loops
 
 import ./circulation
 import ./duality { Link, cost }
@@ -41,7 +41,7 @@ pub fn solve(ranges: [Range], edges: [Edge]) -> Optimum {
 
   links = links_for(ranges, edges)
   proof model_is_solvable(ranges, edges, links)
-  solution = circulation.solve(ranges.size + 1, links)
+  solution = circulation.solve(ranges.size + 1, links, guess_heights(ranges, edges, links))
   levels = above_floors(ranges, solution.levels)
   proof solution_is_answer(ranges, edges, links, solution, levels)
   proof if has_no_ceiling(ranges) { penalty_needs_a_loop(ranges, edges, links, solution, levels) }

@@ -6,8 +6,10 @@ import ./lowest { guides, is_inner, is_lowest }
 import ./primal_dual { Solution }
 import ./scaling
 
-pub fn solve(node_count: Size, links: [Link]) -> Solution {
+// The search starts from the levels in `guess`, which only affect its time.
+pub fn solve(node_count: Size, links: [Link], take guess: List<Int>) -> Solution {
   proved require duality.is_solvable(node_count, links)
+  proved require guess.size == node_count, every level in guess { level >= 0 }
   claim never panics
   claim terminates
   claim result.solves(node_count, links), is_lowest(links, result.flows, result.levels)
@@ -18,7 +20,7 @@ pub fn solve(node_count: Size, links: [Link]) -> Solution {
   inner = links.filter(link => components.labels[link.from] == components.labels[link.to])
   prove inner == links.filter(link => is_inner(link, components.labels))
   proof inner_links_cost_less(links, components.labels)
-  within = scaling.solve(node_count, inner)
+  within = scaling.solve(node_count, inner, guess)
 
   flows = all_flows(links, components.labels, within)
   levels = lowest.agreeing_levels(links, flows, components, within.levels)

@@ -9,6 +9,8 @@ pub type Node = Int where 0 <= it < node_count
 pub type Rise = Int where -3 <= it <= 3
 pub data SmallLink { from: Node, to: Node, capacity: u8, rise: Rise }
 
+pub fn flat() -> List<Int> { List.filled(node_count, 0) }
+
 pub fn links_of(sample: [SmallLink]) -> List<Link> {
   sample.map(link => Link {
     from: link.from,

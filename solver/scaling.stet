@@ -15,18 +15,21 @@ const ratio = 4
 
 type Unit = Int where it >= 1
 
-// The stages are only used if the problem isn't solved in `direct_rounds`.
+// Starts from the levels in `guess`. The stages are only used if the problem isn't solved in
+// `direct_rounds`.
 pub fn solve(
   node_count: Size,
   links: [Link],
+  take guess: List<Int>,
   direct_rounds: Size = usual_direct_rounds,
 ) -> Solution {
   proved require duality.is_solvable(node_count, links)
+  proved require guess.size == node_count, every level in guess { level >= 0 }
   claim never panics
   claim terminates
   claim result.solves(node_count, links)
 
-  var draft = Solution { flows: List.filled(links.size, 0), levels: List.filled(node_count, 0) }
+  var draft = Solution { flows: List.filled(links.size, 0), levels: guess }
   if improve(node_count, links, edit draft, max_rounds: direct_rounds) { return draft }
 
   var unit = coarsest_unit(links)
@@ -50,14 +53,14 @@ pub fn solve(
   draft
 }
 
-// The largest power of `ratio` that fits in the capacity of a link that gains something.
+// The largest power of `ratio` that fits in the capacity of a link that isn't unbreakable.
 fn coarsest_unit(links: [Link]) -> Unit {
   claim never panics
   claim terminates
 
   var unit: Unit = 1
   for link in links {
-    while link.rise > 0 and unit <= link.capacity / ratio { unit *= ratio }
+    while link.capacity < Int.max_value() and unit <= link.capacity / ratio { unit *= ratio }
   }
 
   unit

@@ -1,8 +1,12 @@
-import ./samples { SmallLink, node_count }
+import ./samples { SmallLink, flat, node_count }
 
-test "the stages end with a solution, whenever they begin" (sample: List<SmallLink>) {
+test "the stages end with a solution, whenever they begin" (
+  sample: List<SmallLink>,
+  guess: [u8; 7],
+) {
   links = samples.links_of(sample)
-  expect samples.is_solved(links, solve(node_count, links, each(0, 1, usual_direct_rounds)))
+  start = each(flat(), guess[..].map(level => Int(level)))
+  expect samples.is_solved(links, solve(node_count, links, start, each(0, 1, usual_direct_rounds)))
 }
 
 test "so they do with the largest capacities" (sample: List<SmallLink>) {
@@ -13,7 +17,7 @@ test "so they do with the largest capacities" (sample: List<SmallLink>) {
     link.capacity = if link.rise < 0 { Int.max_value() } else { link.capacity * scale }
   }
 
-  expect samples.is_solved(links, solve(node_count, links, 0))
+  expect samples.is_solved(links, solve(node_count, links, flat(), 0))
 }
 
 test "light links add up to whole units" {

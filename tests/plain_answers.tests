@@ -1,6 +1,6 @@
-// Compares `rank` with two slow methods that know nothing of flows, and that reach graphs too large
+// Compares rankings with slow methods that know nothing of flows, and that reach graphs too large
 // for trying every assignment.
-import peckingorder { Edge, max_total_weight, rank }
+import peckingorder { Edge, Entry, max_bound, max_total_weight, rank, rank_with_highest }
 import random
 
 // light:     weights from 0 to 3, which tie often
@@ -56,6 +56,34 @@ fn by_raising_sets(node_count: Size, edges: [Edge<Int>], level_count: Int) -> Li
     best = choices.find_min_by(choice => (plain_total(edges, choice), choice.sum())) else break
     if best == 0 { break }
     levels = choices[best]
+  }
+
+  levels
+}
+
+// Moves any set of nodes up or down by a step while that helps, and then halves the step. By the
+// same convexity, this ends on the best assignment in the ranges that `lean` prefers: the lowest
+// for 1, and the highest for -1.
+fn by_moving_sets(edges: [Edge<Int>], floors: [Int], ceilings: [Int], lean: Int) -> List<Int> {
+  var levels = copy floors, step = 1 << 20
+  while step > 0 {
+    var best = copy levels
+    for set in 1..1 << levels.size {
+      for move in [step, -step] {
+        moved = List.filled_by(levels.size, node => levels[node] + move * ((set >> node) & 1))
+        is_within = List
+          .filled_by(levels.size, node => floors[node] <= moved[node] <= ceilings[node])
+          .all(is_kept => is_kept)
+        if is_within
+            and (plain_total(edges, moved), lean * moved.sum())
+              < (plain_total(edges, best), lean * best.sum()) {
+          best = moved
+        }
+      }
+    }
+
+    if best == levels { step /= 2 }
+    levels = best
   }
 
   levels
@@ -119,4 +147,33 @@ test "scaling a large graph's weights up to the limit changes no level" {
   expect heavy.total_weight > max_total_weight - light.total_weight
   expect heavy.levels == light.levels
   expect heavy.total_penalty == light.total_penalty * (heavy.total_weight / light.total_weight)
+}
+
+test "bounds that are far apart give the lowest and the highest of the best levels" {
+  weights = each(Weights.all)
+  spread = each(12, 600, max_bound)
+  for seed in 0..10 {
+    var rng = random.new(u32(seed)), entries = List<Entry<Int>>()
+    limit: Int? = if rng.chance(0.3) { spread + 1 } else { none }
+    for node in 0..6 {
+      floor = if rng.chance(0.5) { rng.between(0, spread) } else { 0 }
+      ceiling = if rng.chance(0.5) { floor } else { rng.between(floor, spread) }
+      entries.push(Entry { node, floor, ceiling: if rng.chance(0.4) { ceiling } else { none } })
+    }
+
+    floors = entries.map(entry => entry.floor else 0)
+    var edges = random_edges(6, 6, weights, u32(seed))
+    divisor =
+      edges.sum(edge => edge.weight).ceil_div(max_total_weight / ((floors.max() else 0) + 1))
+    for edit edge in edges { edge.weight /= max(divisor, 1) }
+
+    ceilings = entries.map(entry => entry.ceiling else ((limit else (2 * max_bound)) - 1))
+    lowest = by_moving_sets(edges, floors, ceilings, 1)
+    caps = ceilings.map(ceiling => min(ceiling, lowest.max() else 0))
+
+    (hierarchy, highest) = rank_with_highest(edges, entries, limit)
+    expect List.filled_by(6, node => hierarchy.levels[node]) == lowest
+    expect List.filled_by(6, node => highest[node]) == by_moving_sets(edges, floors, caps, -1)
+    expect hierarchy.total_penalty == plain_total(edges, lowest)
+  }
 }

@@ -1,0 +1,8 @@
+#!/bin/sh
+# Times entries and highest levels in an optimized build.
+set -e
+
+work=$(mktemp -d)
+trap 'rm -r "$work"' EXIT
+stet build bench/entries.stet -o "$work/program"
+"$work/program"
