@@ -7,6 +7,7 @@ must not panic
 part guess, proofs/agony, proofs/loops
 
 import ./circulation
+import ./components { Components }
 import ./duality { Link, cost }
 import ./highest
 import ./lowest
@@ -29,7 +30,12 @@ const unbreakable = Int.max_value()
 pub const max_total_weight = unbreakable - 1
 
 // The lowest levels that have the least agony, and the circulation that shows they do.
-pub type Optimum { pub readonly levels: List<Int>, links: List<Link>, solution: Solution }
+pub type Optimum {
+  pub readonly levels: List<Int>,
+  links: List<Link>,
+  solution: Solution,
+  components: Components,
+}
 
 // There's a range for each node.
 pub fn solve(ranges: [Range], edges: [Edge]) -> Optimum {
@@ -41,11 +47,12 @@ pub fn solve(ranges: [Range], edges: [Edge]) -> Optimum {
 
   links = links_for(ranges, edges)
   proof model_is_solvable(ranges, edges, links)
-  solution = circulation.solve(ranges.size + 1, links, guess_heights(ranges, edges, links))
+  (solution, components) =
+    circulation.solve(ranges.size + 1, links, guess_heights(ranges, edges, links))
   levels = above_floors(ranges, solution.levels)
   proof solution_is_answer(ranges, edges, links, solution, levels)
   proof if has_no_ceiling(ranges) { penalty_needs_a_loop(ranges, edges, links, solution, levels) }
-  Optimum { levels, links, solution }
+  Optimum { levels, links, solution, components }
 }
 
 // Returns the highest levels that do as well, and don't pass the top one that's in use. Levels do
@@ -58,7 +65,8 @@ pub fn Optimum.highest_levels(self, ranges: [Range], edges: [Edge]) -> List<Int>
 
   top = @levels.max() else 0
   caps = ranges.map(range => min(range.ceiling, top) - range.floor) + [0]
-  above_floors(ranges, highest.agreeing_levels(@links, @solution.flows, @solution.levels, caps))
+  heights = highest.agreeing_levels(@links, @solution.flows, @components, @solution.levels, caps)
+  above_floors(ranges, heights)
 }
 
 fn above_floors(ranges: [Range], heights: [Int]) -> List<Int> {

@@ -1,19 +1,22 @@
 // Solves a circulation problem, and picks the lowest of the levels that go with its answer.
 
-import ./components as strong
+import ./components as strong { Components }
 import ./duality { Link, circulates, inflow }
 import ./lowest { guides, is_inner, is_lowest }
 import ./primal_dual { Solution }
 import ./scaling
 
-// The search starts from the levels in `guess`, which only affect its time.
-pub fn solve(node_count: Size, links: [Link], take guess: List<Int>) -> Solution {
+// The search starts from the levels in `guess`, which only affect its time. It also returns the
+// strong components.
+pub fn solve(node_count: Size, links: [Link], take guess: List<Int>) -> (Solution, Components) {
   proved require duality.is_solvable(node_count, links)
   proved require guess.size == node_count, every level in guess { level >= 0 }
   claim never panics
   claim terminates
-  claim result.solves(node_count, links), is_lowest(links, result.flows, result.levels)
-  claim every level in result.levels { level <= lowest.max_level }
+  claim result.0.solves(node_count, links), is_lowest(links, result.0.flows, result.0.levels)
+  claim every level in result.0.levels { level <= lowest.max_level }
+  claim lowest.is_guided(links, result.0.flows, result.1.labels, result.0.levels)
+  claim result.1.count() <= node_count
 
   // Flow can't circulate between components, so only the links inside them need the slow part.
   components = strong.of_links(node_count, links)
@@ -24,7 +27,7 @@ pub fn solve(node_count: Size, links: [Link], take guess: List<Int>) -> Solution
 
   flows = all_flows(links, components.labels, within)
   levels = lowest.agreeing_levels(links, flows, components, within.levels)
-  Solution { flows, levels }
+  (Solution { flows, levels }, components)
 }
 
 // Gives the inner links their flows, and the others none.

@@ -20,7 +20,7 @@ fn plain_lowest_levels(links: [Link], flows: [Int]) -> List<Int> {
 
 test "the levels are the lowest that solve the problem" (sample: List<SmallLink>) {
   links = samples.links_of(sample)
-  solution = solve(samples.node_count, links, samples.flat())
+  (solution, _) = solve(samples.node_count, links, samples.flat())
   expect samples.is_solved(links, solution)
   expect solution.levels == plain_lowest_levels(links, solution.flows)
 }
@@ -32,6 +32,6 @@ test "lifting one node of a ring lifts the whole ring" {
     Link { from: 2, to: 1, capacity: 2, rise: 1 },
   ]
 
-  expect solve(3, links, each([0, 0, 0], [9, 0, 70]))
+  expect solve(3, links, each([0, 0, 0], [9, 0, 70])).0
     == Solution { flows: [0, 1, 1], levels: [0, 5, 4] }
 }

@@ -29,16 +29,17 @@ pub inline fn Components.members(self, component: Size) -> [u32] {
   @order[@starts[component]..@starts[component + 1]]
 }
 
-// Puts every node in one component.
-pub fn all_in_one(node_count: Size) -> Components {
-  proved require node_count <= max_size
+// The same components in the opposite order, which suits the links if they're turned around.
+pub fn Components.reversed(self) -> Components {
+  proved require @count() <= max_size
   claim never panics
-  claim result.labels.size == node_count, every label in result.labels { label == 0 }
+  claim result.labels.size == @labels.size
+  claim every node, label in @labels { result.labels[node] == @count() - 1 - label }
 
   Components {
-    labels: List.filled(node_count, u32(0)),
-    order: List.filled_by(node_count, node => u32(node)),
-    starts: [0, node_count],
+    labels: @labels.map(label => u32(@count() - 1 - label)),
+    order: @order.reversed(),
+    starts: List.filled_by(@starts.size, at => Size(@order.size - @starts[@count() - at])),
   }
 }
 
@@ -48,7 +49,7 @@ pub fn of_links(node_count: Size, links: [Link]) -> Components {
   proved require node_count <= max_size, links.size <= max_size, duality.joins(links, node_count)
   claim never panics
   claim terminates
-  claim result.labels.size == node_count
+  claim result.labels.size == node_count, result.count() <= node_count
   claim every link in links { result.labels[link.from] <= result.labels[link.to] }
 
   ends = links.map(link => (Int(link.from), Int(link.to)))

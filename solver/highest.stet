@@ -1,7 +1,7 @@
 // Finds the highest levels that agree with a circulation. If each node is measured down from its
 // cap, and each link is turned around, those are the lowest ones.
 
-import ./components as strong
+import ./components { Components }
 import ./duality { Link, agrees, max_size }
 import ./lowest
 
@@ -9,10 +9,15 @@ import ./lowest
 pub const max_cap = max_size / 2
 
 // `guide` is any levels within the caps that agree with the flows.
-pub fn agreeing_levels(links: [Link], flows: [Int], guide: [Int], caps: [Int]) -> List<Int> {
-  proved require guide.size <= max_size,
-    2 * links.size <= max_size,
-    duality.joins(links, guide.size)
+pub fn agreeing_levels(
+  links: [Link],
+  flows: [Int],
+  components: Components,
+  guide: [Int],
+  caps: [Int],
+) -> List<Int> {
+  proved require lowest.is_guided(links, flows, components.labels, guide),
+    components.count() <= max_size
   proved require caps.size == guide.size,
     every node, cap in caps { 0 <= guide[node] <= cap <= max_cap }
   proved require agrees(links, flows, guide),
@@ -30,7 +35,7 @@ pub fn agreeing_levels(links: [Link], flows: [Int], guide: [Int], caps: [Int]) -
     rise: link.rise + caps[link.from] - caps[link.to],
   })
 
-  depths = lowest.agreeing_levels(turned, flows, strong.all_in_one(caps.size), flip(guide, caps))
+  depths = lowest.agreeing_levels(turned, flows, components.reversed(), flip(guide, caps))
   flip(depths, caps)
 }
 

@@ -71,7 +71,10 @@ spec fn is_solved(ranges: [Range], edges: [Edge], links: [Link], solution: Solut
 }
 
 pub spec fn Optimum.is_for(self, ranges: [Range], edges: [Edge]) -> Bool {
-  is_solved(ranges, edges, @links, @solution) and are_heights(@solution.levels, @levels, ranges)
+  is_solved(ranges, edges, @links, @solution)
+    and are_heights(@solution.levels, @levels, ranges)
+    and lowest.is_guided(@links, @solution.flows, @components.labels, @solution.levels)
+    and @components.count() <= duality.max_size
 }
 
 // Levels that keep the bounds cost just their agony.
