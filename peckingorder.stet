@@ -136,8 +136,11 @@ pub fn rank_with<Node: Key + Copy + Owned>(
   claim if succeeds { is_ranking(edges, entries, max_levels, result) }
 
   graph = checked_graph(edges, entries, max_levels)
+  spec given = graph
   optimum = agony.solve(graph.ranges, graph.edges)
-  hierarchy_of(graph, optimum.levels)
+  hierarchy = hierarchy_of(graph, optimum.levels)
+  proof answer_is_ranking(edges, entries, max_levels, given, optimum.levels, hierarchy)
+  hierarchy
 }
 
 // Returns what `rank_with` does, and each node's highest level, in the same order of nodes. That's
@@ -157,15 +160,23 @@ pub fn rank_with_highest<Node: Key + Copy + Owned>(
   }
 
   claim if succeeds { is_ranking(edges, entries, max_levels, result.0) }
+  claim if succeeds { result.0 == rank_with(edges, entries, max_levels) }
   claim if succeeds { has_keys(result.1, result.0.levels.keys()) }
   claim if succeeds {
     are_highest(edges, entries, max_levels, result.0.levels, result.1)
   }
 
   graph = checked_graph(edges, entries, max_levels)
+  spec given = graph
   optimum = agony.solve(graph.ranges, graph.edges)
-  highest = with_levels(graph.nodes, optimum.highest_levels(graph.ranges, graph.edges))
-  (hierarchy_of(graph, optimum.levels), highest)
+  raised = optimum.highest_levels(graph.ranges, graph.edges)
+  highest = with_levels(graph.nodes, raised)
+  hierarchy = hierarchy_of(graph, optimum.levels)
+  proof answer_is_ranking(edges, entries, max_levels, given, optimum.levels, hierarchy)
+  proof highest_by_name(
+    edges, entries, max_levels, given, optimum.levels, hierarchy.levels, raised, highest,
+  )
+  (hierarchy, highest)
 }
 
 // How hierarchical the graph is, from 0 to 1. It's 1 if there's no penalty, and 0 if the penalty is
@@ -224,6 +235,8 @@ fn checked_graph<Node: Key + Copy + Owned>(
   (named, numbered) = number_nodes(edges)
   var nodes = named
   ranges = apply_entries(edit nodes, entries, max_levels)
+  proof weights_match(edges, nodes, numbered)
+  proof floors_match(edges, entries, max_levels, nodes, ranges)
   if i128(total_weight) * (agony.highest_floor(ranges) + 1) > max_total_weight {
     fail EntryProblem.too_heavy_for_floors
   }
@@ -279,11 +292,21 @@ fn apply_entries<Node: Key + Copy + Owned>(
   claim succeeds == has_fit_entries(entries, max_levels)
   claim if fails problem { is_first_bad_entry(entries, max_levels, problem) }
   claim if succeeds { are_ranges_of(entries, max_levels, nodes, result) }
+  claim if succeeds {
+    has_keys(nodes, with_entry_nodes((old nodes).keys(), entries))
+  }
+
+  claim extends(nodes, old nodes), nodes.size <= (old nodes).size + entries.size
 
   top = if max_levels is some(limit) { limit - 1 } else { agony.no_ceiling }
   any_level = agony.Range { floor: 0, ceiling: top }
   var ranges = List.filled(nodes.size, any_level)
   for index, entry in entries {
+    invariant are_ranges_of(entries[..index], max_levels, nodes, ranges)
+    invariant has_fit_entries(entries[..index], max_levels)
+    invariant has_keys(nodes, with_entry_nodes((old nodes).keys(), entries[..index]))
+    invariant extends(nodes, old nodes), nodes.size <= (old nodes).size + index
+
     if not (is_bound(entry.floor) and is_bound(entry.ceiling)) { fail :out_of_range(index) }
 
     number = nodes.position_or_insert(entry.node, 0)
@@ -300,6 +323,11 @@ fn apply_entries<Node: Key + Copy + Owned>(
 fn is_bound(bound: Int?) -> Bool { 0 <= (bound else 0) <= max_bound }
 
 fn hierarchy_of<Node: Key + Owned>(take graph: Graph<Node>, levels: [Int]) -> Hierarchy<Node> {
+  proved require agony.is_rankable(graph.ranges, graph.edges), graph.nodes.size == graph.ranges.size
+  proved require agony.is_answer(graph.ranges, graph.edges, levels)
+  claim never panics
+  claim describes(result, old graph, levels)
+
   offenders = find_offenders(graph.edges, levels)
   Hierarchy {
     levels: with_levels(take graph.nodes, levels),
@@ -311,9 +339,7 @@ fn hierarchy_of<Node: Key + Owned>(take graph: Graph<Node>, levels: [Int]) -> Hi
 
 fn with_levels<Node: Key + Owned>(take nodes: Map<Node, Int>, levels: [Int]) -> Map<Node, Int> {
   require levels.size == nodes.size
-  claim every node: Node { result.position(node) == (old nodes).position(node) }
-  claim result.size == levels.size
-    and every number, level in levels { result.value_at(number) == level }
+  claim names_levels(result, old nodes, levels)
 
   var named = nodes
   for number, level in levels { named.value_at(number) = level }

@@ -64,12 +64,34 @@ pub fn Optimum.highest_levels(self, ranges: [Range], edges: [Edge]) -> List<Int>
   claim are_highest(ranges, edges, @levels, result)
 
   top = @levels.max() else 0
-  caps = ranges.map(range => min(range.ceiling, top) - range.floor) + [0]
+  prove 0 <= top <= highest.max_cap
+  var caps = ranges.map(range => min(range.ceiling, top) - range.floor)
+  caps.push(0)
   heights = highest.agreeing_levels(@links, @solution.flows, @components, @solution.levels, caps)
-  above_floors(ranges, heights)
+  raised = above_floors(ranges, heights)
+  proof ties_agree(ranges, edges, self, raised, heights)
+  prove every other: List<Int> {
+    if is_alternative(ranges, edges, @levels, other) {
+      every node, level in other { level <= raised[node] }
+    }
+  } by {
+    other_heights = heights_of(other, ranges)
+    ties_agree(ranges, edges, self, other, other_heights)
+    prove every node, level in other { level <= raised[node] } by {
+      highest.is_no_lower(@links, @solution.flows, caps, heights, other_heights, node)
+    }
+  }
+
+  raised
 }
 
 fn above_floors(ranges: [Range], heights: [Int]) -> List<Int> {
+  proved require heights.size > ranges.size,
+    every height in heights { 0 <= height <= lowest.max_level }
+  claim never panics
+  claim result.size == ranges.size,
+    every node, range in ranges { result[node] == range.floor + heights[node] }
+
   List.filled_by(ranges.size, node => ranges[node].floor + heights[node])
 }
 

@@ -14,7 +14,7 @@ pub type Components {
   starts: List<Size>,
 }
   claim are_groups(@labels, @order, @starts)
-  claim every label in @labels { label < @starts.size - 1 }
+  claim @starts.first() == 0, every label in @labels { label < @starts.size - 1 }
 
 pub inline fn Components.count(self) -> Size { @starts.size - 1 }
 
@@ -62,7 +62,7 @@ pub fn of_links(node_count: Size, links: [Link]) -> Components {
   var labels = List.filled(node_count, unlabeled), order = List<u32>(), starts: List<Size> = [0]
   for at, root in reverse roots {
     invariant labels.size == node_count, starts.size + at <= roots.size + 1
-    invariant are_groups(labels, order, starts), is_counted(labels, order)
+    invariant starts.first() == 0, are_groups(labels, order, starts), is_counted(labels, order)
     invariant every label in labels { label == unlabeled or label < starts.size - 1 }
     invariant every done in at..roots.size { labels[roots[done]] != unlabeled }
 

@@ -34,8 +34,10 @@ fn guess_heights(ranges: [Range], edges: [Edge], links: [Link]) -> List<Int> {
     decreases unit
 
     coarse = ranges.map(range => Range { floor: range.floor / unit, ceiling: range.ceiling / unit })
+    stage = coarse_links(coarse, links)
+    proof coarse_is_solvable(ranges, edges, links, stage)
     var draft = Solution { flows, levels: nearest_heights(coarse, levels) }
-    _ = primal_dual.improve(ranges.size + 1, coarse_links(coarse, links), edit draft)
+    _ = primal_dual.improve(ranges.size + 1, stage, edit draft)
 
     // The ground may have risen too, and no node gains by passing the highest floor.
     for node, range in coarse {
@@ -74,4 +76,21 @@ fn coarse_links(coarse: [Range], links: [Link]) -> List<Link> {
 
     Link { ..link, rise }
   })
+}
+
+proof fn coarse_is_solvable(ranges: [Range], edges: [Edge], links: [Link], stage: [Link]) {
+  require is_rankable(ranges, edges), is_model(ranges, edges, links), stage.size == links.size
+  require every index, link in links {
+    stage[index] == Link { ..link, rise: stage[index].rise }
+      and stage[index].rise <= max(link.rise, 0)
+  }
+
+  claim duality.is_solvable(ranges.size + 1, stage)
+
+  model_is_solvable(ranges, edges, links)
+  prove every index, link in links {
+    duality.link_cost(stage[index], []) <= duality.link_cost(link, [])
+  }
+
+  prove cost(stage, []) <= cost(links, [])
 }

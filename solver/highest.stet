@@ -35,8 +35,26 @@ pub fn agreeing_levels(
     rise: link.rise + caps[link.from] - caps[link.to],
   })
 
-  depths = lowest.agreeing_levels(turned, flows, components.reversed(), flip(guide, caps))
-  flip(depths, caps)
+  guide_depths = flip(guide, caps)
+  depths = lowest.agreeing_levels(turned, flows, components.reversed(), guide_depths)
+  prove every node, depth in depths { depth <= guide_depths[node] } by {
+    lowest.is_no_higher(turned, flows, depths, guide_depths, node)
+  }
+
+  levels = flip(depths, caps)
+  prove every other: List<Int> {
+    if is_within(other, caps) and agrees(links, flows, other) {
+      every node, level in levels { other[node] <= level }
+    }
+  } by {
+    other_depths =
+      range_list(0, caps.size).map(node => (caps.get(node) else 0) - (other.get(node) else 0))
+    prove every node, level in levels { other[node] <= level } by {
+      lowest.is_no_higher(turned, flows, depths, other_depths, node)
+    }
+  }
+
+  levels
 }
 
 // Turns levels into depths below the caps, or back.
@@ -44,13 +62,29 @@ fn flip(levels: [Int], caps: [Int]) -> List<Int> {
   List.filled_by(caps.size, node => caps[node] - levels[node])
 }
 
+pub spec fn is_within(levels: [Int], caps: [Int]) -> Bool {
+  levels.size == caps.size and every node, cap in caps { 0 <= levels[node] <= cap }
+}
+
 // No levels from 0 to the caps that agree with the flows have any node higher.
 pub spec fn is_highest(links: [Link], flows: [Int], caps: [Int], levels: [Int]) -> Bool {
-  every other: List<Int> {
-    if other.size == levels.size == caps.size
-        and (every node, cap in caps { 0 <= other[node] <= cap })
-        and agrees(links, flows, other) {
+  levels.size == caps.size and every other: List<Int> {
+    if is_within(other, caps) and agrees(links, flows, other) {
       every node, level in levels { other[node] <= level }
     }
   }
+}
+
+pub proof fn is_no_lower(
+  links: [Link],
+  flows: [Int],
+  caps: [Int],
+  levels: [Int],
+  other: [Int],
+  node: Int,
+) {
+  require is_highest(links, flows, caps, levels), agrees(links, flows, other)
+  require other.size == levels.size == caps.size, 0 <= node < levels.size <= max_size
+  require every at, cap in caps { 0 <= other[at] <= cap <= max_cap }
+  claim other[node] <= levels[node]
 }

@@ -88,6 +88,15 @@ proof fn cost_is_agony(
   require is_model(ranges, edges, links), keeps_bounds(levels, ranges)
   require are_heights(heights, levels, ranges)
   claim cost(links, heights) == total(edges, levels)
+
+  prove every index, edge in edges {
+    duality.link_cost(links[index], heights) == penalty(edge, levels)
+  }
+
+  prove every index in edges.size..links.size { duality.link_cost(links[index], heights) == 0 }
+  prove links[..edges.size].sum(link => duality.link_cost(link, heights)) == total(edges, levels)
+  prove links[edges.size..].sum(link => duality.link_cost(link, heights)) == 0
+  prove links == links[..edges.size] + links[edges.size..]
 }
 
 // With every node on its floor, no edge falls farther than the highest floor.
@@ -95,6 +104,23 @@ proof fn model_is_solvable(ranges: [Range], edges: [Edge], links: [Link]) {
   require is_rankable(ranges, edges), is_model(ranges, edges, links)
   claim duality.is_solvable(ranges.size + 1, links)
   claim cost(links, []) <= edges.sum(edge => edge.weight) * (highest_floor(ranges) + 1)
+
+  floors = ranges.map(range => range.floor)
+  heights = heights_of(floors, ranges)
+  cost_is_agony(ranges, edges, links, floors, heights)
+  duality.cost_when_flat(links, heights)
+  short_falls_cost_little(edges, floors, highest_floor(ranges))
+}
+
+proof fn short_falls_cost_little(edges: [Edge], levels: [Int], top: Int) {
+  require top >= 0, every level in levels { 0 <= level <= top }
+  claim total(edges, levels) <= edges.sum(edge => edge.weight) * (top + 1)
+  decreases edges.size
+
+  if edges.last() is some(last) {
+    prove penalty(last, levels) <= last.weight * (top + 1)
+    short_falls_cost_little(edges[..edges.size - 1], levels, top)
+  }
 }
 
 proof fn solution_is_answer(
@@ -107,4 +133,139 @@ proof fn solution_is_answer(
   require is_solved(ranges, edges, links, solution), levels.size == ranges.size
   require every node, range in ranges { levels[node] == range.floor + solution.levels[node] }
   claim is_answer(ranges, edges, levels), are_heights(solution.levels, levels, ranges)
+
+  solution_keeps_bounds(ranges, edges, links, solution)
+  prove keeps_bounds(levels, ranges)
+  cost_is_agony(ranges, edges, links, levels, solution.levels)
+  prove every node, level in levels { level <= highest_needed(ranges) } by {
+    level_is_needed(ranges, edges, links, solution, levels, node)
+  }
+
+  prove every other: List<Int> {
+    if is_within(other, ranges) { beats(edges, levels, other) }
+  } by {
+    solution_beats(ranges, edges, links, solution, levels, other)
+  }
+}
+
+proof fn solution_keeps_bounds(ranges: [Range], edges: [Edge], links: [Link], solution: Solution) {
+  require is_solved(ranges, edges, links, solution)
+  claim solution.levels[ranges.size] == 0
+  claim every index in edges.size..links.size {
+    duality.climb(links[index], solution.levels) >= links[index].rise
+  }
+
+  claim cost(links, solution.levels) <= edges.sum(edge => edge.weight) * (highest_floor(ranges) + 1)
+
+  ground = ranges.size
+  heights = solution.levels
+
+  // Breaking a bound would cost more than leaving every node on its floor does.
+  flat = heights.map(_ => 0)
+  model_is_solvable(ranges, edges, links)
+  duality.cost_when_flat(links, flat)
+  duality.agreeing_is_best(links, solution.flows, heights, flat)
+  prove every index in edges.size..links.size {
+    duality.climb(links[index], heights) >= links[index].rise
+  } by {
+    duality.short_link_costs_its_capacity(links, index, heights)
+  }
+
+  // If the ground weren't on 0, it could move down: alone if it has no links, and otherwise with
+  // all the nodes, since none is below it.
+  if links.size == edges.size {
+    lowest.is_no_higher(links, solution.flows, heights, heights.with_item_at(ground, 0), ground)
+  } else {
+    prove every node in 0..ground { heights[node] >= heights[ground] }
+    lowered = heights.map(height => height - heights[ground])
+    lowest.is_no_higher(links, solution.flows, heights, lowered, ground)
+  }
+}
+
+proof fn solution_beats(
+  ranges: [Range],
+  edges: [Edge],
+  links: [Link],
+  solution: Solution,
+  levels: [Int],
+  other: [Int],
+) {
+  require is_solved(ranges, edges, links, solution), are_heights(solution.levels, levels, ranges)
+  require keeps_bounds(levels, ranges), keeps_bounds(other, ranges)
+  claim beats(edges, levels, other)
+
+  heights = heights_of(other, ranges)
+  cost_is_agony(ranges, edges, links, levels, solution.levels)
+  cost_is_agony(ranges, edges, links, other, heights)
+  duality.agreeing_is_best(links, solution.flows, solution.levels, heights)
+  if total(edges, other) == total(edges, levels) {
+    prove every node, level in levels { level <= other[node] } by {
+      lowest.is_no_higher(links, solution.flows, solution.levels, heights, node)
+    }
+  }
+}
+
+// No level from the highest floor up to this node's is empty, or all the nodes above it could move
+// down one. So the ceilings that have no link are kept too.
+proof fn level_is_needed(
+  ranges: [Range],
+  edges: [Edge],
+  links: [Link],
+  solution: Solution,
+  levels: [Int],
+  node: Int,
+) {
+  require is_solved(ranges, edges, links, solution), are_heights(solution.levels, levels, ranges)
+  require keeps_bounds(levels, ranges), 0 <= node < levels.size
+  claim levels[node] <= highest_needed(ranges)
+
+  prove every gap in highest_floor(ranges)..levels[node] { levels.has(gap) } by {
+    if not levels.has(gap) {
+      closed = levels.map(level => if level > gap { level - 1 } else { level })
+      closing_costs_nothing(edges, levels, gap, closed)
+      solution_beats(ranges, edges, links, solution, levels, closed)
+      prove closed[node] < levels[node]
+    }
+  }
+
+  enough_to_fill(levels, highest_floor(ranges), levels[node] + 1)
+}
+
+proof fn closing_costs_nothing(edges: [Edge], levels: [Int], gap: Int, closed: [Int]) {
+  require every edge in edges { edge.from < levels.size and edge.to < levels.size }
+  require not levels.has(gap),
+    closed == levels.map(level => if level > gap { level - 1 } else { level })
+  claim total(edges, closed) <= total(edges, levels)
+
+  prove every edge in edges { penalty(edge, closed) <= penalty(edge, levels) }
+}
+
+proof fn enough_to_fill(levels: [Int], start: Int, end: Int) {
+  require every level in start..end { levels.has(level) }
+  claim end - start <= levels.size
+
+  if start < end { pigeonhole(range_list(start, end), level => level, levels) }
+}
+
+// Levels within the ranges do as well as the optimum just when they agree with its flows.
+proof fn ties_agree(
+  ranges: [Range],
+  edges: [Edge],
+  optimum: Optimum,
+  other: [Int],
+  heights: [Int],
+) {
+  require optimum.is_for(ranges, edges), is_within(optimum.levels, ranges)
+  require is_within(other, ranges), are_heights(heights, other, ranges)
+  claim (total(edges, other) == total(edges, optimum.levels))
+    == duality.agrees(optimum.links, optimum.solution.flows, heights)
+
+  links = optimum.links
+  solution = optimum.solution
+  cost_is_agony(ranges, edges, links, optimum.levels, solution.levels)
+  cost_is_agony(ranges, edges, links, other, heights)
+  duality.agreeing_is_best(links, solution.flows, solution.levels, heights)
+  if duality.agrees(links, solution.flows, heights) {
+    duality.agreeing_is_best(links, solution.flows, heights, solution.levels)
+  }
 }
