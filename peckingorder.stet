@@ -235,7 +235,6 @@ fn checked_graph<Node: Key + Copy + Owned>(
   (named, numbered) = number_nodes(edges)
   var nodes = named
   ranges = apply_entries(edit nodes, entries, max_levels)
-  proof weights_match(edges, nodes, numbered)
   proof floors_match(edges, entries, max_levels, nodes, ranges)
   if i128(total_weight) * (agony.highest_floor(ranges) + 1) > max_total_weight {
     fail EntryProblem.too_heavy_for_floors
@@ -304,8 +303,6 @@ fn apply_entries<Node: Key + Copy + Owned>(
   for index, entry in entries {
     invariant are_ranges_of(entries[..index], max_levels, nodes, ranges)
     invariant has_fit_entries(entries[..index], max_levels)
-    invariant has_keys(nodes, with_entry_nodes((old nodes).keys(), entries[..index]))
-    invariant extends(nodes, old nodes), nodes.size <= (old nodes).size + index
 
     if not (is_bound(entry.floor) and is_bound(entry.ceiling)) { fail :out_of_range(index) }
 

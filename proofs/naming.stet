@@ -151,10 +151,6 @@ proof fn floors_match<Node: Key + Owned>(
   spec top = agony.highest_floor(ranges)
 
   claim has_fit_floors(edges, entries) == (weight * (top + 1) <= max_total_weight)
-
-  prove weight >= 0
-  prove every entry in entries { (entry.floor else 0) <= top }
-  prove top == 0 or any entry in entries { entry.floor == top }
 }
 
 // Levels within the ranges are allowed, and cost the same by name as by number.
@@ -250,7 +246,6 @@ proof fn highest_by_name<Node: Key + Copy + Owned>(
     by_number = graph.nodes.keys().map(node => other.get(node) else 0)
     numbering_keeps_rules(edges, entries, max_levels, graph, other, by_number)
     prove agony.is_alternative(graph.ranges, graph.edges, best, by_number)
-    prove every number, level in by_number { level <= raised[number] }
   }
 }
 

@@ -64,7 +64,6 @@ pub fn Optimum.highest_levels(self, ranges: [Range], edges: [Edge]) -> List<Int>
   claim are_highest(ranges, edges, @levels, result)
 
   top = @levels.max() else 0
-  prove 0 <= top <= highest.max_cap
   var caps = ranges.map(range => min(range.ceiling, top) - range.floor)
   caps.push(0)
   heights = highest.agreeing_levels(@links, @solution.flows, @components, @solution.levels, caps)

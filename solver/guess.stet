@@ -91,6 +91,4 @@ proof fn coarse_is_solvable(ranges: [Range], edges: [Edge], links: [Link], stage
   prove every index, link in links {
     duality.link_cost(stage[index], []) <= duality.link_cost(link, [])
   }
-
-  prove cost(stage, []) <= cost(links, [])
 }

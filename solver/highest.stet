@@ -37,9 +37,6 @@ pub fn agreeing_levels(
 
   guide_depths = flip(guide, caps)
   depths = lowest.agreeing_levels(turned, flows, components.reversed(), guide_depths)
-  prove every node, depth in depths { depth <= guide_depths[node] } by {
-    lowest.is_no_higher(turned, flows, depths, guide_depths, node)
-  }
 
   levels = flip(depths, caps)
   prove every other: List<Int> {

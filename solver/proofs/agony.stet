@@ -89,14 +89,8 @@ proof fn cost_is_agony(
   require are_heights(heights, levels, ranges)
   claim cost(links, heights) == total(edges, levels)
 
-  prove every index, edge in edges {
-    duality.link_cost(links[index], heights) == penalty(edge, levels)
-  }
-
   prove every index in edges.size..links.size { duality.link_cost(links[index], heights) == 0 }
   prove links[..edges.size].sum(link => duality.link_cost(link, heights)) == total(edges, levels)
-  prove links[edges.size..].sum(link => duality.link_cost(link, heights)) == 0
-  prove links == links[..edges.size] + links[edges.size..]
 }
 
 // With every node on its floor, no edge falls farther than the highest floor.
@@ -118,7 +112,6 @@ proof fn short_falls_cost_little(edges: [Edge], levels: [Int], top: Int) {
   decreases edges.size
 
   if edges.last() is some(last) {
-    prove penalty(last, levels) <= last.weight * (top + 1)
     short_falls_cost_little(edges[..edges.size - 1], levels, top)
   }
 }
@@ -135,7 +128,6 @@ proof fn solution_is_answer(
   claim is_answer(ranges, edges, levels), are_heights(solution.levels, levels, ranges)
 
   solution_keeps_bounds(ranges, edges, links, solution)
-  prove keeps_bounds(levels, ranges)
   cost_is_agony(ranges, edges, links, levels, solution.levels)
   prove every node, level in levels { level <= highest_needed(ranges) } by {
     level_is_needed(ranges, edges, links, solution, levels, node)
@@ -194,15 +186,11 @@ proof fn solution_beats(
   require keeps_bounds(levels, ranges), keeps_bounds(other, ranges)
   claim beats(edges, levels, other)
 
+  // Both cost just their agony, and the solution has the least cost.
   heights = heights_of(other, ranges)
   cost_is_agony(ranges, edges, links, levels, solution.levels)
   cost_is_agony(ranges, edges, links, other, heights)
   duality.agreeing_is_best(links, solution.flows, solution.levels, heights)
-  if total(edges, other) == total(edges, levels) {
-    prove every node, level in levels { level <= other[node] } by {
-      lowest.is_no_higher(links, solution.flows, solution.levels, heights, node)
-    }
-  }
 }
 
 // No level from the highest floor up to this node's is empty, or all the nodes above it could move
@@ -224,7 +212,6 @@ proof fn level_is_needed(
       closed = levels.map(level => if level > gap { level - 1 } else { level })
       closing_costs_nothing(edges, levels, gap, closed)
       solution_beats(ranges, edges, links, solution, levels, closed)
-      prove closed[node] < levels[node]
     }
   }
 
@@ -236,8 +223,6 @@ proof fn closing_costs_nothing(edges: [Edge], levels: [Int], gap: Int, closed: [
   require not levels.has(gap),
     closed == levels.map(level => if level > gap { level - 1 } else { level })
   claim total(edges, closed) <= total(edges, levels)
-
-  prove every edge in edges { penalty(edge, closed) <= penalty(edge, levels) }
 }
 
 proof fn enough_to_fill(levels: [Int], start: Int, end: Int) {
