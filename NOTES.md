@@ -1,7 +1,7 @@
 # Notes
 
 ## Open questions
-None.
+- **How near to a level limit's time do entries have to be?** The ticket says about the same. Many large, different bounds take up to four times as long, and 13 times on a bare chain, where a limit is very quick. Getting closer would take a second solver.
 
 ## Rules that must always hold
 1. No assignment that keeps my floors, ceilings and limit has a lower total penalty than the one I'm given.

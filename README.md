@@ -39,29 +39,83 @@ A node is any value that can be a Map's key, such as a Text or an Int. A weight 
 | `levels` | A Map from each node to its level. If several assignments are equally good, each node gets the lowest level that it has in any of them, so the order of the edges doesn't matter. |
 | `offenders` | The edges that fail to climb, in the order given. Each has its `index` in your list, its `fall` and its `penalty`. |
 | `total_penalty`, `total_weight` | The sums of the penalties and of all the weights. |
-| `score()` | 1 − total penalty / total weight. It's 1 if there's no penalty, and 0 if nothing beats putting every node on one level. |
+| `score()` | 1 − total penalty / total weight. It's 1 if there's no penalty, and 0 if the penalty is at least the total weight, which is what putting every node on one level costs. |
 
 `rank` fails with a `Problem` if the limit is below 1, there are more than 2^26 edges (about 67 million), a weight is negative, or the weights add up to more than 2^63 − 2. It reports the first problem that it meets, looking at the limit, then the number of edges, and then each weight in turn.
 
+## Known levels, and what's free to move
+
+The edges seldom fix every level. You can see which nodes are free to move, say what you know, and rank again.
+
+```stet
+import local/peckingorder { Edge, Entry }
+
+fn main() {
+  // Each edge leads from a food to what eats it.
+  meals: List<Edge<Text>> = [
+    Edge { from: "grass", to: "vole", weight: 4 },
+    Edge { from: "vole", to: "fox", weight: 3 },
+    Edge { from: "wren", to: "hawk", weight: 2 },
+  ]
+
+  // The wren has no recorded prey, so it lands with the grass. But nothing holds it there.
+  (web, highest) = peckingorder.rank_with_highest(meals)
+  free = web.levels.filter((node, level) => highest[node] != level).keys()
+  Console.print("Free to move: {free.join(", ")}")  // Free to move: wren, hawk
+  Console.print("Wren: {web.levels["wren"]} to {highest["wren"]}")  // Wren: 0 to 1
+
+  // Grass is at the bottom, and a wren eats what eats plants.
+  known: List<Entry<Text>> = [
+    Entry { node: "grass", floor: 0, ceiling: 0 },
+    Entry { node: "wren", floor: 2 },
+  ]
+
+  better = peckingorder.rank_with(meals, known)
+  Console.print("The hawk is on level {better.levels["hawk"]}")  // The hawk is on level 3
+
+  three_tiers = peckingorder.rank_with(meals, known, max_levels: 3)
+  Console.print("Three levels cost {three_tiers.total_penalty}")  // Three levels cost 2
+}
+```
+
+`rank_with(edges, entries, max_levels)` returns what `rank` does, for the assignments that keep every entry.
+
+- An `Entry` has an optional floor and an optional ceiling. Both are inclusive, and from 0 to 1,000,000. Equal ones pin the node.
+- All of a node's entries apply, and a ceiling above the limit is harmless.
+- A node that only entries name gets a level too, and comes after the edges' nodes.
+- Levels may be left empty, even level 0. Entries cost nothing themselves, but they can take the total penalty past the total weight, and the score is then 0.
+
+`rank_with_highest` takes the same arguments, though the entries may be left out. It returns that same answer, and a Map of each node's highest level, in the same order. That's the highest it has in any equally good assignment that keeps the entries and puts no node above the answer's top level. A node is free to move just when that differs from its level. Each highest level is for that node by itself, and others may have to move with it.
+
+Both fail with a `Problem` just as `rank` does, except that each entry counts as an edge against the limit of 2^26. If there's none, they can fail with an `EntryProblem`. Each entry is looked at in turn for the first two, and the third comes last.
+
+| `EntryProblem` | |
+|-|-|
+| `out_of_range(index)` | The entry's floor or ceiling is outside 0 to 1,000,000. |
+| `no_level_left(index)` | It leaves its node no level, given the limit and the entries before it. |
+| `too_heavy_for_floors` | The total weight, times one more than the highest floor, is more than 2^63 − 2. |
+
 ## What's proved
 
-These are the claims on `rank` and `score` in peckingorder.stet. They hold for every input, and the proofs cover the whole solver, which finds a circulation by the primal-dual method.
+These are the claims on `rank`, `rank_with`, `rank_with_highest` and `score` in peckingorder.stet and proved.stet. Some of their terms are in entry_rules.stet. They hold for every input, and the proofs cover the whole solver, which finds a circulation by the primal-dual method.
 
-- `rank` always finishes, and never panics or overflows.
-- It fails in the four cases above, and in no others. It reports the first problem, and a negative weight comes with its edge's index.
-- `levels` has just the nodes that the edges name, in the order that they first do, and each level is within the limit.
-- No assignment within the limit has a lower total penalty, and none with the same penalty puts any node lower.
-- With no limit, a graph without loops has a penalty of zero.
+- A ranking always finishes, and never panics or overflows.
+- It fails in the cases above, and in no others. It reports the first problem, and a negative weight or a bad entry comes with its index.
+- `levels` has just the nodes that the edges and then the entries name, in the order that they first do. Each level is within the limit, and within all of its node's floors and ceilings.
+- No assignment that keeps those has a lower total penalty, and none with the same penalty puts any node lower.
+- With no limit and no ceiling, a graph without loops has a penalty of zero, whatever its floors.
 - The offenders are exactly the edges that fail to climb, each listed once, in order, with the right fall and penalty.
-- Their penalties add up exactly to the total, which is from 0 to the total weight.
-- The score of a result is from 0 to 1, and within 10^-14 of its formula worked out in floats. It's 1 if there's no penalty, and otherwise it's 0 just when the penalty equals the total weight.
+- Their penalties add up exactly to the total. It's never negative, and only passes the total weight if some floor is above 0.
+- Each highest level is exact. Some equally good assignment that keeps the entries and the limit, and is no taller than the answer, puts the node there, and no such one puts it higher.
+- The highest levels are for the same nodes in the same order, and asking for them changes nothing else in the answer.
+- The score of a result is from 0 to 1. It's 1 if there's no penalty, and otherwise it's 0 just when the penalty is at least the total weight. Up to there, it's within 10^-14 of its formula worked out in floats.
 
 ### Where the proofs stop
 
-- `rank` and `score` are proved for nodes that are Ints and Texts. The solver only sees numbers, so for other nodes it's just the step between names and numbers that isn't proved. Comparing very deep values of a recursive type can run out of stack.
+- The rankings and `score` are proved for nodes that are Ints and Texts. The solver only sees numbers, so for other nodes it's just the step between names and numbers that isn't proved. Comparing very deep values of a recursive type can run out of stack.
 - They set no limit on time or memory.
 - They rely on the claims of Stet's standard library and its graph package, which are proved separately.
-- `stet add` reports 7 unproved guards and 8 loops that may not end, because it counts them without `rank`'s claims. Those claims cover all of them.
+- `stet add` reports 12 unproved guards and 8 loops that may not end, because it counts them without the rankings' claims. Those claims cover all of them.
 
 Many indexes and sums keep their guards at run time, but no answer is checked there.
 
@@ -69,10 +123,13 @@ Many indexes and sums keep their guards at run time, but no answer is checked th
 
 - That the solver splits a graph into parts that are as small as they can be, which only affects its speed.
 - That deep graphs of many kinds take no more than 40 times as long as shallow ones, at up to 72,000 edges.
-- The wording of each `Problem`.
+- That at 40,000 edges, entries with bounds up to 1,000,000 take no more than 20 times as long as a level limit or a shallow graph, whichever is slower.
+- That the highest levels no more than double the time on large graphs without loops, where they add the most.
+- The wording of each `Problem` and `EntryProblem`.
+- That the examples above print what their comments say.
 - That a program whose nodes are records, tuples or trees can use the package.
 
-Tests also compare the answers with slow methods that use no flows, in case a claim says the wrong thing. Those go up to 10 nodes joined in any way and 150 in a narrow band, with weights that add up to the limit.
+Tests also compare the answers with slow methods that use no flows, in case a claim says the wrong thing. Those go up to 10 nodes joined in any way and 150 in a narrow band, with weights that add up to the limit. With entries or highest levels, they go up to 6 nodes, with bounds up to 1,000,000.
 
 ## Speed
 
@@ -87,4 +144,6 @@ The time grows faster than the number of edges, and is longest when loops span m
 
 If you don't need a limit, leave it out. A graph with no limit is solved in separate parts, and one with no loops can then be 100 times as fast as with a limit that it never reaches. An edge with a weight of 0 can still close a loop and join those parts, so leave that out too if you can.
 
-A million edges take up to about 750 MB. `rank` doesn't check that there's enough memory, and a graph near the limit of 2^26 edges can need tens of gigabytes.
+Floors alone cost about as much as no limit does. Once there's a ceiling or a limit, entries cost about as much as a limit, and up to four times that if many of them have large, different bounds. A bare chain is the exception: a limit on one is very quick, and such entries took 13 times as long (40 s for a million edges). Asking for the highest levels adds about half on a graph without loops, and little on others.
+
+A million edges take up to about 800 MB. `rank` doesn't check that there's enough memory, and a graph near the limit of 2^26 edges can need tens of gigabytes.

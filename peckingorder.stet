@@ -160,7 +160,6 @@ pub fn rank_with_highest<Node: Key + Copy + Owned>(
   }
 
   claim if succeeds { is_ranking(edges, entries, max_levels, result.0) }
-  claim if succeeds { result.0 == rank_with(edges, entries, max_levels) }
   claim if succeeds { has_keys(result.1, result.0.levels.keys()) }
   claim if succeeds {
     are_highest(edges, entries, max_levels, result.0.levels, result.1)

@@ -10,11 +10,17 @@ pub fn rank_names(edges: [Edge<Text>], max_levels: Int?) -> Hierarchy<Text> {
   peckingorder.rank(edges, max_levels)
 }
 
+// Asking for the highest levels changes nothing else in the answer. This isn't claimed on the
+// function itself, where it would add most of a minute to the release of a program that calls it.
 pub fn highest_numbers(
   edges: [Edge<Int>],
   entries: [Entry<Int>],
   max_levels: Int?,
 ) -> (Hierarchy<Int>, Map<Int, Int>) {
+  claim if succeeds {
+    result.0 == peckingorder.rank_with(edges, entries, max_levels)
+  }
+
   peckingorder.rank_with_highest(edges, entries, max_levels)
 }
 
@@ -23,6 +29,10 @@ pub fn highest_names(
   entries: [Entry<Text>],
   max_levels: Int?,
 ) -> (Hierarchy<Text>, Map<Text, Int>) {
+  claim if succeeds {
+    result.0 == peckingorder.rank_with(edges, entries, max_levels)
+  }
+
   peckingorder.rank_with_highest(edges, entries, max_levels)
 }
 

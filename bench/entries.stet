@@ -60,18 +60,18 @@ fn count_slow_entries(shape: Shape, edges: [Edge<Int>]) -> Int {
   slow_count
 }
 
-// Without loops, ranking is so quick that the highest levels add the largest share. The aim is
-// twice the time at most, and the best of three tries with some margin allows for a busy machine.
+// Without loops, ranking is so quick that the highest levels add the largest share. A busy machine
+// can double the time of one call by itself, so this has several tries.
 fn are_highest_quick(shape: Shape, edge_count: Size) -> Bool {
   edges = shapes.draw(shape, edge_count).filter(edge => edge.from < edge.to)
-  var plain = 1h, highest = 1h
-  for _ in 0..3 {
-    plain = min(plain, time(() => { _ = peckingorder.rank(edges) }))
-    highest = min(highest, time(() => { _ = peckingorder.rank_with_highest(edges) }))
+  for _ in 0..10 {
+    plain = time(() => { _ = peckingorder.rank(edges) })
+    highest = time(() => { _ = peckingorder.rank_with_highest(edges) })
+    Console.print("{shape.name} without loops: {plain}, and {highest} with the highest levels")
+    if highest <= plain * 2 { return true }
   }
 
-  Console.print("{shape.name} without loops: {plain}, and {highest} with the highest levels")
-  highest <= plain * 3
+  false
 }
 
 fn main() -> u8 {

@@ -11,13 +11,16 @@ stet new . tool empty
 stet add "$package" local/peckingorder
 
 cat > src/main.stet <<'END'
-import local/peckingorder { Edge }
+import local/peckingorder { Edge, Entry }
 
 type Tree = leaf | node(List<Tree>)
 data Hen { name: Text, coop: u8 }
 
-fn level_above<Node: Key + Copy + Owned>(from: Node, to: Node) -> Int {
-  peckingorder.rank([Edge<Node> { from, to }]).levels[to]
+fn level_above<Node: Key + Copy + Owned>(from: Node, to: Node) -> Text {
+  edges = [Edge<Node> { from, to }]
+  level = peckingorder.rank(edges).levels[to]
+  (_, highest) = peckingorder.rank_with_highest(edges, [Entry<Node> { node: from, floor: 5 }])
+  "{level},{highest[to]}"
 }
 
 fn main() {
@@ -29,4 +32,4 @@ fn main() {
 END
 
 stet release
-test "$(out/main)" = "1 1 1"
+test "$(out/main)" = "1,6 1,6 1,6"
