@@ -1,7 +1,7 @@
 # Notes
 
 ## Open questions
-- **How near to a level limit's time do entries have to be?** The ticket says about the same. Many large, different bounds take up to four times as long, and 13 times on a bare chain, where a limit is very quick. Getting closer would take a second solver.
+- **Should an end with a ceiling below the top level be lined up past it?** The ticket puts every end on the top level, but rule 2 keeps every node within its ceilings, and the ticket doesn't mention them. So such an end rises only to its ceiling.
 
 ## Rules that must always hold
 1. No assignment that keeps my floors, ceilings and limit has a lower total penalty than the one I'm given.
@@ -11,9 +11,13 @@
 5. With no level limit and no ceiling, a graph without loops has a penalty of zero, whatever its floors.
 6. A ranking is refused only for a reason that README.md gives, and a large weight or floor never gives a wrong answer.
 7. A ranking that isn't refused gets an answer, with no panic and no endless loop.
-8. Of equally good assignments, I get the one in which every node is lowest.
+8. Of equally good assignments, I get the one in which every node is lowest, apart from ends that I ask to have lined up.
 9. Each highest level is exact: some equally good assignment, no taller than my answer, puts the node there, and no such one puts it higher.
 10. Asking for the highest levels changes nothing else in the answer.
+11. When I ask for the ends to be lined up, each goes on the top level, or on its ceiling if that's lower. An end is a node that some edge leads into and none leads out of, leaving out self-edges and edges of weight 0.
+12. Lining up the ends never changes the total penalty or the score.
+13. It moves only ends, never moves one down, and adds no level above the top one.
+14. It changes no refusal, no highest level, and not the order of the nodes.
 
 ## Other rules
 - The nodes are those that the edges or the entries name. To include one that stands alone, give it an entry with neither bound.
