@@ -76,9 +76,13 @@ EntryProblem is Shown {
 
 // Finds the levels with the least total penalty, using at most `max_levels` of them. If several
 // assignments are equally good, each node gets the lowest level that it has in any of them.
+//
+// With `line_up_ends`, each end then moves up to the top level, which costs nothing. An end is a
+// node that some edge leads into and none leads out of, not counting self-edges or weights of 0.
 pub fn rank<Node: Key + Copy + Owned>(
   edges: [Edge<Node>],
   max_levels: Int? = none,
+  line_up_ends: Bool = false,
 ) -> Hierarchy<Node> fails Problem {
   claim never panics
   claim terminates
@@ -116,14 +120,16 @@ pub fn rank<Node: Key + Copy + Owned>(
   claim if succeeds { result.total_weight == edges.sum(edge => edge.weight) }
   claim if succeeds { 0 <= result.total_penalty <= result.total_weight }
 
-  rank_with(edges, [], max_levels) catch EntryProblem(_) { never }
+  rank_with(edges, [], max_levels, line_up_ends) catch EntryProblem(_) { never }
 }
 
-// Like `rank`, but only considers the assignments that keep every entry.
+// Like `rank`, but only considers the assignments that keep every entry. So an end that's
+// lined up stops at its ceiling, if that's below the top level.
 pub fn rank_with<Node: Key + Copy + Owned>(
   edges: [Edge<Node>],
   entries: [Entry<Node>],
   max_levels: Int? = none,
+  line_up_ends: Bool = false,
 ) -> Hierarchy<Node> fails Problem | EntryProblem {
   claim never panics
   claim terminates
@@ -138,7 +144,7 @@ pub fn rank_with<Node: Key + Copy + Owned>(
   graph = checked_graph(edges, entries, max_levels)
   spec given = graph
   optimum = agony.solve(graph.ranges, graph.edges)
-  hierarchy = hierarchy_of(graph, optimum.levels)
+  hierarchy = answer_from(graph, optimum.levels, line_up_ends)
   proof answer_is_ranking(edges, entries, max_levels, given, optimum.levels, hierarchy)
   hierarchy
 }
@@ -150,6 +156,7 @@ pub fn rank_with_highest<Node: Key + Copy + Owned>(
   edges: [Edge<Node>],
   entries: [Entry<Node>] = [],
   max_levels: Int? = none,
+  line_up_ends: Bool = false,
 ) -> (Hierarchy<Node>, Map<Node, Int>) fails Problem | EntryProblem {
   claim never panics
   claim terminates
@@ -170,7 +177,7 @@ pub fn rank_with_highest<Node: Key + Copy + Owned>(
   optimum = agony.solve(graph.ranges, graph.edges)
   raised = optimum.highest_levels(graph.ranges, graph.edges)
   highest = with_levels(graph.nodes, raised)
-  hierarchy = hierarchy_of(graph, optimum.levels)
+  hierarchy = answer_from(graph, optimum.levels, line_up_ends)
   proof answer_is_ranking(edges, entries, max_levels, given, optimum.levels, hierarchy)
   proof highest_by_name(
     edges, entries, max_levels, given, optimum.levels, hierarchy.levels, raised, highest,
@@ -317,6 +324,17 @@ fn apply_entries<Node: Key + Copy + Owned>(
 }
 
 fn is_bound(bound: Int?) -> Bool { 0 <= (bound else 0) <= max_bound }
+
+// Builds the answer from the lowest of the best levels.
+fn answer_from<Node: Key + Owned>(
+  take graph: Graph<Node>,
+  lowest: [Int],
+  line_up_ends: Bool,
+) -> Hierarchy<Node> {
+  if not line_up_ends { return hierarchy_of(graph, lowest) }
+  lined_up = agony.with_ends_raised(graph.ranges, graph.edges, lowest)
+  hierarchy_of(graph, lined_up)
+}
 
 fn hierarchy_of<Node: Key + Owned>(take graph: Graph<Node>, levels: [Int]) -> Hierarchy<Node> {
   proved require agony.is_rankable(graph.ranges, graph.edges), graph.nodes.size == graph.ranges.size

@@ -4,7 +4,7 @@
 // program whose nodes are of a recursive type, since comparing those can run out of stack.
 must not panic
 
-part guess, proofs/agony, proofs/loops
+part ends, guess, proofs/agony, proofs/loops
 
 import ./circulation
 import ./components { Components }

@@ -1,5 +1,5 @@
 // Compares rankings that have entries with trying every assignment of four nodes.
-import peckingorder { Edge, Entry, EntryProblem, rank_with, rank_with_highest }
+import peckingorder { Edge, Entry, EntryProblem, Offender, rank_with, rank_with_highest }
 
 const node_count = 4
 
@@ -96,4 +96,41 @@ test "its highest level is the highest that it has in any that's no taller" (sam
   for node in 0..node_count {
     expect highest[node] == no_taller.map(levels => levels[node]).max()
   }
+}
+
+fn is_end(edges: [Edge<Int>], node: Int) -> Bool {
+  counted = edges.filter(edge => edge.weight != 0 and edge.from != edge.to)
+  counted.any(edge => edge.to == node) and not counted.any(edge => edge.from == node)
+}
+
+fn plain_offenders(edges: [Edge<Int>], levels: Map<Int, Int>) -> List<Offender> {
+  var offenders = List<Offender>()
+  for index, edge in edges {
+    fall = levels[edge.from] - levels[edge.to]
+    if fall >= 0 {
+      offenders.push(Offender { index, fall, penalty: edge.weight * (fall + 1) })
+    }
+  }
+
+  offenders
+}
+
+test "lining up puts each end as near the top as it may go, and keeps all else" (sample: Sample) {
+  // Among four nodes, a long list of edges seldom leaves an end.
+  edges = copy sample.edge_list().first_items(each(2, 4, sample.edges.size))
+  entries = each(without_refused(sample), List.filled_by(node_count, node => Entry<Int> { node }))
+  (usual, usual_highest) = rank_with_highest(edges, entries, sample.limit)
+  (lined_up, highest) = rank_with_highest(edges, entries, sample.limit, line_up_ends: true)
+  expect lined_up == rank_with(edges, entries, sample.limit, line_up_ends: true)
+
+  top = usual.levels.values().max() else 0
+  for node, level in usual.levels {
+    nearest_top = open_levels(entries, sample.limit, node).filter(open => open <= top).max()
+    expect lined_up.levels[node] == if is_end(edges, node) { nearest_top } else { level }
+  }
+
+  expect lined_up.levels.keys() == usual.levels.keys()
+  expect lined_up.offenders == plain_offenders(edges, lined_up.levels)
+  expect lined_up.total_penalty == usual.total_penalty and lined_up.score() == usual.score()
+  expect highest.into_list() == usual_highest.into_list()
 }
