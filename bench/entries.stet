@@ -1,5 +1,6 @@
-// Ranks graphs of each shape with entries of each kind, and then with the highest levels. Neither
-// may take many times as long as a ranking without them. Its argument is the number of edges.
+// Ranks graphs of each shape with entries of each kind, then with the highest levels, and then
+// with the ends lined up. None may take many times as long as a ranking without them. Its argument
+// is the number of edges.
 import peckingorder { Edge, Entry, max_bound }
 import random
 import ./pace
@@ -60,15 +61,25 @@ fn count_slow_entries(shape: Shape, edges: [Edge<Int>]) -> Int {
   slow_count
 }
 
-// Without loops, ranking is so quick that the highest levels add the largest share. A busy machine
-// can double the time of one call by itself, so this has several tries.
-fn are_highest_quick(shape: Shape, edge_count: Size) -> Bool {
+// What a caller can ask for, and the most time that it may take, as a percentage of the usual.
+table Request    | allowed_percent: Int {
+  highest_levels | 200
+  lined_up_ends  | 125
+}
+
+// Without loops, ranking is so quick that a request adds the largest share. A busy machine can
+// double the time of one call by itself, so this has several tries.
+fn is_quick(request: Request, shape: Shape, edge_count: Size) -> Bool {
   edges = shapes.draw(shape, edge_count).filter(edge => edge.from < edge.to)
   for _ in 0..10 {
     plain = time(() => { _ = peckingorder.rank(edges) })
-    highest = time(() => { _ = peckingorder.rank_with_highest(edges) })
-    Console.print("{shape.name} without loops: {plain}, and {highest} with the highest levels")
-    if highest <= plain * 2 { return true }
+    asked = match request {
+      :highest_levels => time(() => { _ = peckingorder.rank_with_highest(edges) })
+      :lined_up_ends => time(() => { _ = peckingorder.rank(edges, line_up_ends: true) })
+    }
+
+    Console.print("{shape.name} without loops: {plain}, and {asked} with {request.name}")
+    if asked * 100 <= plain * request.allowed_percent { return true }
   }
 
   false
@@ -86,7 +97,9 @@ fn main() -> u8 {
     var edges = shapes.draw(shape, edge_count)
     lighten(edit edges)
     slow_count += count_slow_entries(shape, edges)
-    if not are_highest_quick(shape, 500_000) { slow_count += 1 }
+    for request in Request.all {
+      if not is_quick(request, shape, 500_000) { slow_count += 1 }
+    }
   }
 
   if slow_count == 0 { 0 } else { 1 }

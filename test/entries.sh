@@ -1,5 +1,5 @@
 #!/bin/sh
-# Times entries and highest levels in an optimized build.
+# Times entries, highest levels and lined-up ends in an optimized build.
 set -e
 
 work=$(mktemp -d)
