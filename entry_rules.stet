@@ -110,8 +110,20 @@ pub spec fn is_allowed<Node: Key + Owned>(
   }
 }
 
-// All that's claimed of an answer.
+// All that's claimed of an answer whose ends aren't lined up.
 pub spec fn is_ranking<Node: Key + Owned>(
+  edges: [Edge<Node>],
+  entries: [Entry<Node>],
+  max_levels: Int?,
+  hierarchy: Hierarchy<Node>,
+) -> Bool {
+  is_best_ranking(edges, entries, max_levels, hierarchy) and every other: Map<Node, Int> {
+    if is_allowed(edges, entries, max_levels, other) { beats(edges, hierarchy.levels, other) }
+  }
+}
+
+// What's claimed of every answer, however its ties are settled.
+pub spec fn is_best_ranking<Node: Key + Owned>(
   edges: [Edge<Node>],
   entries: [Entry<Node>],
   max_levels: Int?,
@@ -122,7 +134,9 @@ pub spec fn is_ranking<Node: Key + Owned>(
   has_keys(levels, with_entry_nodes(named_nodes(edges), entries))
     and is_allowed(edges, entries, max_levels, levels)
     and (every other: Map<Node, Int> {
-      if is_allowed(edges, entries, max_levels, other) { beats(edges, levels, other) }
+      if is_allowed(edges, entries, max_levels, other) {
+        hierarchy.total_penalty <= total_penalty_of(edges, other)
+      }
     })
     and lists_offenders(edges, levels, hierarchy.offenders)
     and hierarchy.total_penalty == total_penalty_of(edges, levels)

@@ -6,7 +6,7 @@
 
 pub module
 
-part entry_rules, proofs/naming
+part end_rules, entry_rules, proofs/ends, proofs/naming
 
 import ./solver/agony
 
@@ -102,7 +102,7 @@ pub fn rank<Node: Key + Copy + Owned>(
     }
   }
 
-  claim if succeeds {
+  claim if succeeds and not line_up_ends {
     every other: Map<Node, Int> {
       if is_assignment(edges, other, max_levels)
           and total_penalty_of(edges, other) == result.total_penalty {
@@ -111,6 +111,7 @@ pub fn rank<Node: Key + Copy + Owned>(
     }
   }
 
+  claim if succeeds and line_up_ends { lines_up_ends(edges, [], max_levels, result.levels) }
   claim if succeeds and max_levels is none and not has_loop(edges) { result.total_penalty == 0 }
   claim if succeeds { lists_offenders(edges, result.levels, result.offenders) }
   claim if succeeds {
@@ -139,13 +140,13 @@ pub fn rank_with<Node: Key + Copy + Owned>(
     is_first_entry_problem(edges, entries, max_levels, problem)
   }
 
-  claim if succeeds { is_ranking(edges, entries, max_levels, result) }
+  claim if succeeds { is_answer(edges, entries, max_levels, line_up_ends, result) }
 
   graph = checked_graph(edges, entries, max_levels)
   spec given = graph
   optimum = agony.solve(graph.ranges, graph.edges)
   hierarchy = answer_from(graph, optimum.levels, line_up_ends)
-  proof answer_is_ranking(edges, entries, max_levels, given, optimum.levels, hierarchy)
+  proof answer_by_name(edges, entries, max_levels, line_up_ends, given, optimum.levels, hierarchy)
   hierarchy
 }
 
@@ -166,7 +167,10 @@ pub fn rank_with_highest<Node: Key + Copy + Owned>(
     is_first_entry_problem(edges, entries, max_levels, problem)
   }
 
-  claim if succeeds { is_ranking(edges, entries, max_levels, result.0) }
+  claim if succeeds {
+    is_answer(edges, entries, max_levels, line_up_ends, result.0)
+  }
+
   claim if succeeds { has_keys(result.1, result.0.levels.keys()) }
   claim if succeeds {
     are_highest(edges, entries, max_levels, result.0.levels, result.1)
@@ -178,9 +182,16 @@ pub fn rank_with_highest<Node: Key + Copy + Owned>(
   raised = optimum.highest_levels(graph.ranges, graph.edges)
   highest = with_levels(graph.nodes, raised)
   hierarchy = answer_from(graph, optimum.levels, line_up_ends)
-  proof answer_is_ranking(edges, entries, max_levels, given, optimum.levels, hierarchy)
+  proof answer_by_name(edges, entries, max_levels, line_up_ends, given, optimum.levels, hierarchy)
   proof highest_by_name(
-    edges, entries, max_levels, given, optimum.levels, hierarchy.levels, raised, highest,
+    edges,
+    entries,
+    max_levels,
+    given,
+    hierarchy.levels.values(),
+    hierarchy.levels,
+    raised,
+    highest,
   )
   (hierarchy, highest)
 }
@@ -331,6 +342,11 @@ fn answer_from<Node: Key + Owned>(
   lowest: [Int],
   line_up_ends: Bool,
 ) -> Hierarchy<Node> {
+  proved require agony.is_rankable(graph.ranges, graph.edges), graph.nodes.size == graph.ranges.size
+  proved require agony.is_answer(graph.ranges, graph.edges, lowest)
+  claim never panics
+  claim is_built_from(result, old graph, lowest, line_up_ends)
+
   if not line_up_ends { return hierarchy_of(graph, lowest) }
   lined_up = agony.with_ends_raised(graph.ranges, graph.edges, lowest)
   hierarchy_of(graph, lined_up)
@@ -338,7 +354,9 @@ fn answer_from<Node: Key + Owned>(
 
 fn hierarchy_of<Node: Key + Owned>(take graph: Graph<Node>, levels: [Int]) -> Hierarchy<Node> {
   proved require agony.is_rankable(graph.ranges, graph.edges), graph.nodes.size == graph.ranges.size
-  proved require agony.is_answer(graph.ranges, graph.edges, levels)
+  proved require levels.size == graph.ranges.size
+  proved require every level in levels { 0 <= level < agony.max_floor + levels.size }
+  proved require agony.total(graph.edges, levels) <= max_total_weight
   claim never panics
   claim describes(result, old graph, levels)
 

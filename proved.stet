@@ -2,12 +2,12 @@
 // `score` proved for the two commonest kinds of node, and the package's users can't import it.
 import ./peckingorder { Edge, Entry, Hierarchy }
 
-pub fn rank_numbers(edges: [Edge<Int>], max_levels: Int?) -> Hierarchy<Int> {
-  peckingorder.rank(edges, max_levels)
+pub fn rank_numbers(edges: [Edge<Int>], max_levels: Int?, line_up_ends: Bool) -> Hierarchy<Int> {
+  peckingorder.rank(edges, max_levels, line_up_ends)
 }
 
-pub fn rank_names(edges: [Edge<Text>], max_levels: Int?) -> Hierarchy<Text> {
-  peckingorder.rank(edges, max_levels)
+pub fn rank_names(edges: [Edge<Text>], max_levels: Int?, line_up_ends: Bool) -> Hierarchy<Text> {
+  peckingorder.rank(edges, max_levels, line_up_ends)
 }
 
 // Asking for the highest levels changes nothing else in the answer. This isn't claimed on the
@@ -16,40 +16,110 @@ pub fn highest_numbers(
   edges: [Edge<Int>],
   entries: [Entry<Int>],
   max_levels: Int?,
+  line_up_ends: Bool,
 ) -> (Hierarchy<Int>, Map<Int, Int>) {
   claim if succeeds {
-    result.0 == peckingorder.rank_with(edges, entries, max_levels)
+    result.0 == peckingorder.rank_with(edges, entries, max_levels, line_up_ends)
   }
 
-  peckingorder.rank_with_highest(edges, entries, max_levels)
+  peckingorder.rank_with_highest(edges, entries, max_levels, line_up_ends)
 }
 
 pub fn highest_names(
   edges: [Edge<Text>],
   entries: [Entry<Text>],
   max_levels: Int?,
+  line_up_ends: Bool,
 ) -> (Hierarchy<Text>, Map<Text, Int>) {
   claim if succeeds {
-    result.0 == peckingorder.rank_with(edges, entries, max_levels)
+    result.0 == peckingorder.rank_with(edges, entries, max_levels, line_up_ends)
   }
 
-  peckingorder.rank_with_highest(edges, entries, max_levels)
+  peckingorder.rank_with_highest(edges, entries, max_levels, line_up_ends)
 }
 
 pub fn rank_numbers_with(
   edges: [Edge<Int>],
   entries: [Entry<Int>],
   max_levels: Int?,
+  line_up_ends: Bool,
 ) -> Hierarchy<Int> {
-  peckingorder.rank_with(edges, entries, max_levels)
+  peckingorder.rank_with(edges, entries, max_levels, line_up_ends)
 }
 
 pub fn rank_names_with(
   edges: [Edge<Text>],
   entries: [Entry<Text>],
   max_levels: Int?,
+  line_up_ends: Bool,
 ) -> Hierarchy<Text> {
-  peckingorder.rank_with(edges, entries, max_levels)
+  peckingorder.rank_with(edges, entries, max_levels, line_up_ends)
+}
+
+// Compares the answers with and without the request to line up the ends.
+fn compare_lining_up<Node: Key + Copy + Owned>(
+  edges: [Edge<Node>],
+  entries: [Entry<Node>],
+  max_levels: Int?,
+) -> (Hierarchy<Node>, Hierarchy<Node>) {
+  claim if succeeds {
+    peckingorder.are_lined_up(edges, entries, result.0.levels, result.1.levels)
+  }
+
+  claim if succeeds { result.1.total_penalty == result.0.total_penalty }
+  claim if succeeds { result.1.score() == result.0.score() }
+  claim if succeeds { only_raises_ends(edges, result.0.levels, result.1.levels) }
+
+  usual = peckingorder.rank_with(edges, entries, max_levels)
+  (usual, peckingorder.rank_with(edges, entries, max_levels, line_up_ends: true))
+}
+
+// Only ends have moved, none has moved down, and no node is above the old top level.
+spec fn only_raises_ends<Node: Key + Owned>(
+  edges: [Edge<Node>],
+  before: Map<Node, Int>,
+  after: Map<Node, Int>,
+) -> Bool {
+  after.size == before.size and every node, level in after {
+    before.get(node) is some(old_level)
+      and old_level <= level <= (before.values().max() else 0)
+      and (level == old_level or peckingorder.is_end(edges, node))
+  }
+}
+
+// Lining up the ends changes no highest level, and leaves no end free to move.
+fn highest_lined_up<Node: Key + Copy + Owned>(
+  edges: [Edge<Node>],
+  entries: [Entry<Node>],
+  max_levels: Int?,
+) -> (Hierarchy<Node>, Map<Node, Int>) {
+  claim if succeeds {
+    identical(result.1, peckingorder.rank_with_highest(edges, entries, max_levels).1)
+  }
+
+  claim if succeeds {
+    every node, level in result.0.levels {
+      if peckingorder.is_end(edges, node) { result.1.get(node) == level }
+    }
+  }
+
+  usual = peckingorder.rank_with(edges, entries, max_levels)
+  (hierarchy, highest) =
+    peckingorder.rank_with_highest(edges, entries, max_levels, line_up_ends: true)
+  prove peckingorder.are_lined_up(edges, entries, usual.levels, hierarchy.levels)
+  prove (hierarchy.levels.values().max() else 0) <= (usual.levels.values().max() else 0)
+  prove peckingorder.is_alternative(edges, entries, max_levels, hierarchy.levels, hierarchy.levels)
+  (hierarchy, highest)
+}
+
+pub fn line_up_numbers(edges: [Edge<Int>], entries: [Entry<Int>], max_levels: Int?) {
+  _ = compare_lining_up(edges, entries, max_levels)
+  _ = highest_lined_up(edges, entries, max_levels)
+}
+
+pub fn line_up_names(edges: [Edge<Text>], entries: [Entry<Text>], max_levels: Int?) {
+  _ = compare_lining_up(edges, entries, max_levels)
+  _ = highest_lined_up(edges, entries, max_levels)
 }
 
 pub fn score_numbers(hierarchy: Hierarchy<Int>) -> F64 { hierarchy.score() }

@@ -197,26 +197,32 @@ proof fn answer_is_ranking<Node: Key + Copy + Owned>(
   entries: [Entry<Node>],
   max_levels: Int?,
   graph: Graph<Node>,
+  lowest: [Int],
   best: [Int],
   hierarchy: Hierarchy<Node>,
 ) {
   require is_graph_of(edges, entries, max_levels, graph), describes(hierarchy, graph, best)
-  require agony.is_answer(graph.ranges, graph.edges, best)
+  require agony.is_answer(graph.ranges, graph.edges, lowest)
+  require agony.is_alternative(graph.ranges, graph.edges, lowest, best)
   require not agony.has_no_ceiling(graph.ranges)
     or agony.total(graph.edges, best) <= 0
     or agony.has_loop(graph.edges)
-  claim is_ranking(edges, entries, max_levels, hierarchy)
+  claim is_best_ranking(edges, entries, max_levels, hierarchy)
+  claim if best == lowest { is_ranking(edges, entries, max_levels, hierarchy) }
 
   naming_keeps_rules(edges, entries, max_levels, graph, best, hierarchy.levels)
   weights_match(edges, graph.nodes, graph.edges)
   loops_match(edges, graph.nodes, graph.edges)
   prove agony.highest_floor(graph.ranges) == 0 or any entry in entries { (entry.floor else 0) > 0 }
   prove every other: Map<Node, Int> {
-    if is_allowed(edges, entries, max_levels, other) { beats(edges, hierarchy.levels, other) }
+    if is_allowed(edges, entries, max_levels, other) {
+      hierarchy.total_penalty <= total_penalty_of(edges, other)
+        and (best != lowest or beats(edges, hierarchy.levels, other))
+    }
   } by {
     by_number = graph.nodes.keys().map(node => other.get(node) else 0)
     numbering_keeps_rules(edges, entries, max_levels, graph, other, by_number)
-    prove agony.beats(graph.edges, best, by_number)
+    prove agony.beats(graph.edges, lowest, by_number)
   }
 }
 
