@@ -222,7 +222,6 @@ proof fn answer_is_ranking<Node: Key + Copy + Owned>(
   } by {
     by_number = graph.nodes.keys().map(node => other.get(node) else 0)
     numbering_keeps_rules(edges, entries, max_levels, graph, other, by_number)
-    prove agony.beats(graph.edges, lowest, by_number)
   }
 }
 

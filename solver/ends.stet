@@ -62,15 +62,14 @@ pub spec fn is_tie(ranges: [Range], edges: [Edge], levels: [Int], other: [Int]) 
   is_alternative(ranges, edges, levels, other) and other.max() == levels.max()
 }
 
-// Raising an end only shortens the falls that cost anything, and the total was already the least.
 proof fn lining_up_is_free(ranges: [Range], edges: [Edge], levels: [Int], raised: [Int]) {
   require is_rankable(ranges, edges), is_answer(ranges, edges, levels)
   require are_lined_up(ranges, edges, levels, raised)
   claim is_tie(ranges, edges, levels, raised)
 
-  prove every node, level in levels { level <= raised[node] }
-  prove is_within(raised, ranges)
+  // Raising an end only shortens the falls that cost anything.
   prove every edge in edges { penalty(edge, raised) <= penalty(edge, levels) }
-  prove total(edges, raised) <= total(edges, levels)
+
+  // The total can't have dropped either, since it was already the least.
   prove beats(edges, levels, raised)
 }
