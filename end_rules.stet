@@ -3,7 +3,7 @@
 part of peckingorder
 
 // All that's claimed of an answer.
-pub spec fn is_answer<Node: Key + Copy + Owned>(
+pub spec fn is_ranking_as_asked<Node: Key + Owned>(
   edges: [Edge<Node>],
   entries: [Entry<Node>],
   max_levels: Int?,
@@ -25,36 +25,42 @@ pub spec fn counts_for_ends<Node: Key + Owned>(edge: Edge<Node>) -> Bool {
   edge.weight != 0 and edge.from != edge.to
 }
 
-// The levels are those of the usual answer, with the ends lined up. `is_ranking` only holds of the
-// answer that's given without the request.
-pub spec fn lines_up_ends<Node: Key + Copy + Owned>(
+// Each end is on the top level, or on a ceiling of its own. Apart from that, ties go as usual: no
+// equally good assignment has a lower top level, or puts a node that isn't an end lower.
+pub spec fn lines_up_ends<Node: Key + Owned>(
   edges: [Edge<Node>],
   entries: [Entry<Node>],
   max_levels: Int?,
   levels: Map<Node, Int>,
 ) -> Bool {
-  every usual: Hierarchy<Node> {
-    if is_ranking(edges, entries, max_levels, usual) {
-      are_lined_up(edges, entries, usual.levels, levels)
+  (every node, level in levels {
+    not is_end(edges, node) or level == top_of(levels) or is_ceiling_of(entries, node, level)
+  })
+    and every other: Map<Node, Int> {
+      if is_allowed(edges, entries, max_levels, other)
+          and total_penalty_of(edges, other) == total_penalty_of(edges, levels) {
+        is_as_low_but_for_ends(edges, levels, other)
+      }
     }
-  }
 }
 
-// Each end is on the top level of `usual`, or on a ceiling of its own below that. No other node has
-// moved, and the order is the same.
-pub spec fn are_lined_up<Node: Key + Copy + Owned>(
+pub spec fn is_as_low_but_for_ends<Node: Key + Owned>(
   edges: [Edge<Node>],
-  entries: [Entry<Node>],
-  usual: Map<Node, Int>,
   levels: Map<Node, Int>,
+  other: Map<Node, Int>,
 ) -> Bool {
-  top = usual.values().max() else 0
-  has_keys(levels, usual.keys()) and every node, level in levels {
-    if is_end(edges, node) {
-      level == top
-        or (level < top and any entry in entries { entry.node == node and entry.ceiling == level })
-    } else {
-      usual.get(node) == level
-    }
-  }
+  top_of(levels) <= top_of(other)
+    and every node, level in levels { is_end(edges, node) or level <= (other.get(node) else 0) }
+}
+
+pub spec fn top_of<Node: Key + Owned>(levels: Map<Node, Int>) -> Int {
+  levels.values().max() else 0
+}
+
+pub spec fn is_ceiling_of<Node: Key + Owned>(
+  entries: [Entry<Node>],
+  node: Node,
+  level: Int,
+) -> Bool {
+  any entry in entries { entry.node == node and entry.ceiling == level }
 }

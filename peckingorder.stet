@@ -140,7 +140,9 @@ pub fn rank_with<Node: Key + Copy + Owned>(
     is_first_entry_problem(edges, entries, max_levels, problem)
   }
 
-  claim if succeeds { is_answer(edges, entries, max_levels, line_up_ends, result) }
+  claim if succeeds {
+    is_ranking_as_asked(edges, entries, max_levels, line_up_ends, result)
+  }
 
   graph = checked_graph(edges, entries, max_levels)
   spec given = graph
@@ -168,7 +170,7 @@ pub fn rank_with_highest<Node: Key + Copy + Owned>(
   }
 
   claim if succeeds {
-    is_answer(edges, entries, max_levels, line_up_ends, result.0)
+    is_ranking_as_asked(edges, entries, max_levels, line_up_ends, result.0)
   }
 
   claim if succeeds { has_keys(result.1, result.0.levels.keys()) }

@@ -1,6 +1,6 @@
 // A generic function is proved for the types that it's called with. This file has the rankings and
 // `score` proved for the two commonest kinds of node, and the package's users can't import it.
-import ./peckingorder { Edge, Entry, Hierarchy }
+import ./peckingorder { Edge, Entry, Hierarchy, has_keys, is_ceiling_of, is_end, top_of }
 
 pub fn rank_numbers(edges: [Edge<Int>], max_levels: Int?, line_up_ends: Bool) -> Hierarchy<Int> {
   peckingorder.rank(edges, max_levels, line_up_ends)
@@ -63,7 +63,7 @@ fn compare_lining_up<Node: Key + Copy + Owned>(
   max_levels: Int?,
 ) -> (Hierarchy<Node>, Hierarchy<Node>) {
   claim if succeeds {
-    peckingorder.are_lined_up(edges, entries, result.0.levels, result.1.levels)
+    are_lined_up(edges, entries, result.0.levels, result.1.levels)
   }
 
   claim if succeeds { result.1.total_penalty == result.0.total_penalty }
@@ -71,7 +71,31 @@ fn compare_lining_up<Node: Key + Copy + Owned>(
   claim if succeeds { only_raises_ends(edges, result.0.levels, result.1.levels) }
 
   usual = peckingorder.rank_with(edges, entries, max_levels)
-  (usual, peckingorder.rank_with(edges, entries, max_levels, line_up_ends: true))
+  lined_up = peckingorder.rank_with(edges, entries, max_levels, line_up_ends: true)
+
+  // Each answer is an equally good assignment, so each bounds the other.
+  prove peckingorder.is_nowhere_above(usual.levels, lined_up.levels)
+  prove peckingorder.is_as_low_but_for_ends(edges, lined_up.levels, usual.levels)
+  prove top_of(lined_up.levels) == top_of(usual.levels)
+  (usual, lined_up)
+}
+
+// Each end is on the top level of `usual`, or on a ceiling of its own below that. No other node has
+// moved, and the order is the same.
+pub spec fn are_lined_up<Node: Key + Copy + Owned>(
+  edges: [Edge<Node>],
+  entries: [Entry<Node>],
+  usual: Map<Node, Int>,
+  levels: Map<Node, Int>,
+) -> Bool {
+  top = top_of(usual)
+  has_keys(levels, usual.keys()) and every node, level in levels {
+    if is_end(edges, node) {
+      level == top or (level < top and is_ceiling_of(entries, node, level))
+    } else {
+      usual.get(node) == level
+    }
+  }
 }
 
 // Only ends have moved, none has moved down, and no node is above the old top level.
@@ -82,8 +106,8 @@ spec fn only_raises_ends<Node: Key + Owned>(
 ) -> Bool {
   after.size == before.size and every node, level in after {
     before.get(node) is some(old_level)
-      and old_level <= level <= (before.values().max() else 0)
-      and (level == old_level or peckingorder.is_end(edges, node))
+      and old_level <= level <= top_of(before)
+      and (level == old_level or is_end(edges, node))
   }
 }
 
@@ -99,17 +123,11 @@ fn highest_lined_up<Node: Key + Copy + Owned>(
 
   claim if succeeds {
     every node, level in result.0.levels {
-      if peckingorder.is_end(edges, node) { result.1.get(node) == level }
+      if is_end(edges, node) { result.1.get(node) == level }
     }
   }
 
-  usual = peckingorder.rank_with(edges, entries, max_levels)
-  (hierarchy, highest) =
-    peckingorder.rank_with_highest(edges, entries, max_levels, line_up_ends: true)
-  prove peckingorder.are_lined_up(edges, entries, usual.levels, hierarchy.levels)
-  prove (hierarchy.levels.values().max() else 0) <= (usual.levels.values().max() else 0)
-  prove peckingorder.is_alternative(edges, entries, max_levels, hierarchy.levels, hierarchy.levels)
-  (hierarchy, highest)
+  peckingorder.rank_with_highest(edges, entries, max_levels, line_up_ends: true)
 }
 
 pub fn line_up_numbers(edges: [Edge<Int>], entries: [Entry<Int>], max_levels: Int?) {

@@ -33,45 +33,13 @@ proof fn answer_by_name<Node: Key + Copy + Owned>(
     or agony.total(graph.edges, lowest) <= 0
     or agony.has_loop(graph.edges)
   require is_built_from(hierarchy, graph, lowest, line_up_ends)
-  claim is_answer(edges, entries, max_levels, line_up_ends, hierarchy)
+  claim is_ranking_as_asked(edges, entries, max_levels, line_up_ends, hierarchy)
 
   levels = hierarchy.levels.values()
   answer_is_ranking(edges, entries, max_levels, graph, lowest, levels, hierarchy)
   if line_up_ends {
-    prove every usual: Hierarchy<Node> {
-      if is_ranking(edges, entries, max_levels, usual) {
-        are_lined_up(edges, entries, usual.levels, hierarchy.levels)
-      }
-    } by {
-      ranking_is_lowest(edges, entries, max_levels, graph, lowest, usual)
-      lined_up_by_name(
-        edges, entries, max_levels, graph, lowest, usual.levels, levels, hierarchy.levels,
-      )
-    }
+    lined_up_by_name(edges, entries, max_levels, graph, lowest, levels, hierarchy.levels)
   }
-}
-
-// Only one assignment beats all the others, so any ranking has the solver's levels.
-proof fn ranking_is_lowest<Node: Key + Copy + Owned>(
-  edges: [Edge<Node>],
-  entries: [Entry<Node>],
-  max_levels: Int?,
-  graph: Graph<Node>,
-  lowest: [Int],
-  usual: Hierarchy<Node>,
-) {
-  require is_graph_of(edges, entries, max_levels, graph)
-  require agony.is_answer(graph.ranges, graph.edges, lowest)
-  require is_ranking(edges, entries, max_levels, usual)
-  claim names_levels(usual.levels, graph.nodes, lowest)
-
-  by_name = with_levels(graph.nodes, lowest)
-  naming_keeps_rules(edges, entries, max_levels, graph, lowest, by_name)
-  prove beats(edges, usual.levels, by_name)
-
-  by_number = graph.nodes.keys().map(node => usual.levels.get(node) else 0)
-  numbering_keeps_rules(edges, entries, max_levels, graph, usual.levels, by_number)
-  prove agony.beats(graph.edges, lowest, by_number)
 }
 
 proof fn lined_up_by_name<Node: Key + Copy + Owned>(
@@ -80,18 +48,29 @@ proof fn lined_up_by_name<Node: Key + Copy + Owned>(
   max_levels: Int?,
   graph: Graph<Node>,
   lowest: [Int],
-  usual: Map<Node, Int>,
   raised: [Int],
   levels: Map<Node, Int>,
 ) {
-  require is_graph_of(edges, entries, max_levels, graph), agony.is_within(lowest, graph.ranges)
+  require is_graph_of(edges, entries, max_levels, graph), names_levels(levels, graph.nodes, raised)
+  require agony.is_answer(graph.ranges, graph.edges, lowest)
+  require agony.is_tie(graph.ranges, graph.edges, lowest, raised)
   require agony.are_lined_up(graph.ranges, graph.edges, lowest, raised)
-  require names_levels(usual, graph.nodes, lowest), names_levels(levels, graph.nodes, raised)
-  claim are_lined_up(edges, entries, usual, levels)
+  claim lines_up_ends(edges, entries, max_levels, levels)
 
-  prove usual.values() == lowest
-
+  naming_keeps_rules(edges, entries, max_levels, graph, raised, levels)
   ends_match(edges, graph.nodes, graph.edges)
+  prove levels.values() == raised
+  prove every other: Map<Node, Int> {
+    if is_allowed(edges, entries, max_levels, other)
+        and total_penalty_of(edges, other) == total_penalty_of(edges, levels) {
+      is_as_low_but_for_ends(edges, levels, other)
+    }
+  } by {
+    by_number = graph.nodes.keys().map(node => other.get(node) else 0)
+    numbering_keeps_rules(edges, entries, max_levels, graph, other, by_number)
+    prove agony.beats(graph.edges, lowest, by_number)
+    prove every level in by_number { level <= top_of(other) }
+  }
 }
 
 proof fn ends_match<Node: Key + Owned>(

@@ -172,7 +172,16 @@ pub spec fn are_highest(ranges: [Range], edges: [Edge], levels: [Int], raised: [
 pub spec fn is_alternative(ranges: [Range], edges: [Edge], levels: [Int], other: [Int]) -> Bool {
   is_within(other, ranges)
     and total(edges, other) == total(edges, levels)
-    and every level in other { level <= (levels.max() else 0) }
+    and every level in other { level <= top_of(levels) }
+}
+
+// This doesn't call `levels.max()`, since an importer's release can't prove claims that do.
+pub spec fn top_of(levels: [Int]) -> Int {
+  claim result >= 0, every level in levels { level <= result }
+  claim result == 0 or any level in levels { level == result }
+
+  last = levels.last() else return 0
+  max(top_of(levels[..levels.size - 1]), last)
 }
 
 pub spec fn is_within(levels: [Int], ranges: [Range]) -> Bool {

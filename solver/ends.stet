@@ -14,7 +14,9 @@ pub fn with_ends_raised(ranges: [Range], edges: [Edge], levels: [Int]) -> List<I
     if ends[node] { min(ranges[node].ceiling, top) } else { levels[node] }
   })
 
-  proof lining_up_is_free(ranges, edges, levels, raised)
+  // Raising an end only shortens the falls that cost anything, and the total was already the least.
+  prove every edge in edges { penalty(edge, raised) <= penalty(edge, levels) }
+  prove beats(edges, levels, raised)
   raised
 }
 
@@ -51,7 +53,7 @@ spec fn leads_out_of(edges: [Edge], node: Int) -> Bool {
 }
 
 pub spec fn are_lined_up(ranges: [Range], edges: [Edge], levels: [Int], raised: [Int]) -> Bool {
-  top = levels.max() else 0
+  top = top_of(levels)
   raised.size == levels.size == ranges.size and every node, level in raised {
     level == if is_end(edges, node) { min(ranges[node].ceiling, top) } else { levels[node] }
   }
@@ -59,17 +61,5 @@ pub spec fn are_lined_up(ranges: [Range], edges: [Edge], levels: [Int], raised: 
 
 // The other levels are an alternative, with the same top level.
 pub spec fn is_tie(ranges: [Range], edges: [Edge], levels: [Int], other: [Int]) -> Bool {
-  is_alternative(ranges, edges, levels, other) and other.max() == levels.max()
-}
-
-proof fn lining_up_is_free(ranges: [Range], edges: [Edge], levels: [Int], raised: [Int]) {
-  require is_rankable(ranges, edges), is_answer(ranges, edges, levels)
-  require are_lined_up(ranges, edges, levels, raised)
-  claim is_tie(ranges, edges, levels, raised)
-
-  // Raising an end only shortens the falls that cost anything.
-  prove every edge in edges { penalty(edge, raised) <= penalty(edge, levels) }
-
-  // The total can't have dropped either, since it was already the least.
-  prove beats(edges, levels, raised)
+  is_alternative(ranges, edges, levels, other) and top_of(other) == top_of(levels)
 }
