@@ -36,7 +36,7 @@ A node is any value that can be a Map's key, such as a Text or an Int. A weight 
 
 | `rank` returns | |
 |-|-|
-| `levels` | A Map from each node to its level. If several assignments are equally good, each node gets the lowest level that it has in any of them, so the order of the edges doesn't matter. |
+| `levels` | A Map from each node to its level. If several assignments are equally good, each node gets the lowest level that it has in any of them, so the order of the edges doesn't matter. You can ask for the ends to be lined up instead, as shown below. |
 | `offenders` | The edges that fail to climb, in the order given. Each has its `index` in your list, its `fall` and its `penalty`. |
 | `total_penalty`, `total_weight` | The sums of the penalties and of all the weights. |
 | `score()` | 1 − total penalty / total weight. It's 1 if there's no penalty, and 0 if the penalty is at least the total weight, which is what putting every node on one level costs. |
@@ -95,19 +95,56 @@ Both fail with a `Problem` just as `rank` does, except that each entry counts as
 | `no_level_left(index)` | It leaves its node no level, given the limit and the entries before it. |
 | `too_heavy_for_floors` | The total weight, times one more than the highest floor, is more than 2^63 − 2. |
 
+## Lining up the ends
+
+Ties put each node as low as it can go, so the end of a short chain is drawn partway up. Pass `line_up_ends: true` to `rank`, `rank_with` or `rank_with_highest` to have the ends on the top level.
+
+```stet
+import local/peckingorder { Edge, Entry }
+
+fn main() {
+  meals: List<Edge<Text>> = [
+    Edge { from: "grass", to: "vole", weight: 4 },
+    Edge { from: "vole", to: "fox", weight: 3 },
+    Edge { from: "wren", to: "hawk", weight: 2 },
+  ]
+
+  usual = peckingorder.rank(meals)
+  Console.print("The hawk is on level {usual.levels["hawk"]}")  // The hawk is on level 1
+
+  web = peckingorder.rank(meals, line_up_ends: true)
+  top_row = web.levels.filter((_, level) => level == 2).keys()
+  Console.print("On level 2: {top_row.join(", ")}")  // On level 2: fox, hawk
+  Console.print("The score is still {web.score()}")  // The score is still 1
+
+  // An end never passes its own ceiling.
+  known: List<Entry<Text>> = [Entry { node: "fox", floor: 4 }, Entry { node: "hawk", ceiling: 3 }]
+  held = peckingorder.rank_with(meals, known, line_up_ends: true)
+  Console.print("Fox {held.levels["fox"]}, hawk {held.levels["hawk"]}")  // Fox 4, hawk 3
+}
+```
+
+- An end is a node that some edge leads into, and that no edge leads out of. Self-edges and edges of weight 0 don't count either way.
+- The top level is the highest that any node has without the request. An end with a lower ceiling goes on that ceiling.
+- Every other node stays where it was. The order of the nodes, the total penalty, the score and the refusals are the same.
+- The offenders are those of the new levels, so an edge of weight 0 may join or leave the list.
+- The highest levels are the same too, so a raised end no longer shows as free to move.
+
 ## What's proved
 
-These are the claims on `rank`, `rank_with`, `rank_with_highest` and `score` in peckingorder.stet and proved.stet. Some of their terms are in entry_rules.stet. They hold for every input, and the proofs cover the whole solver, which finds a circulation by the primal-dual method.
+These are the claims on `rank`, `rank_with`, `rank_with_highest` and `score` in peckingorder.stet and proved.stet. Some of their terms are in entry_rules.stet and end_rules.stet. They hold for every input, whether or not the ends are lined up, and the proofs cover the whole solver, which finds a circulation by the primal-dual method.
 
 - A ranking always finishes, and never panics or overflows.
 - It fails in the cases above, and in no others. It reports the first problem, and a negative weight or a bad entry comes with its index.
 - `levels` has just the nodes that the edges and then the entries name, in the order that they first do. Each level is within the limit, and within all of its node's floors and ceilings.
-- No assignment that keeps those has a lower total penalty, and none with the same penalty puts any node lower.
+- No assignment that keeps those has a lower total penalty. Unless the ends are lined up, none with the same penalty puts any node lower.
 - With no limit and no ceiling, a graph without loops has a penalty of zero, whatever its floors.
 - The offenders are exactly the edges that fail to climb, each listed once, in order, with the right fall and penalty.
 - Their penalties add up exactly to the total. It's never negative, and only passes the total weight if some floor is above 0.
 - Each highest level is exact. Some equally good assignment that keeps the entries and the limit, and is no taller than the answer, puts the node there, and no such one puts it higher.
 - The highest levels are for the same nodes in the same order, and asking for them changes nothing else in the answer.
+- Lining up the ends puts each on the top level, or on its ceiling if that's lower. It moves only ends, never moves one down, and adds no level above the top one.
+- It never changes the total penalty, the score, the order of the nodes or the highest levels, and it leaves no end free to move.
 - The score of a result is from 0 to 1. It's 1 if there's no penalty, and otherwise it's 0 just when the penalty is at least the total weight. Up to there, it's within 10^-14 of its formula worked out in floats.
 
 ### Where the proofs stop
@@ -125,11 +162,12 @@ Many indexes and sums keep their guards at run time, but no answer is checked th
 - That deep graphs of many kinds take no more than 40 times as long as shallow ones, at up to 72,000 edges.
 - That at 40,000 edges, entries with bounds up to 1,000,000 take no more than 20 times as long as a level limit or a shallow graph, whichever is slower.
 - That the highest levels no more than double the time on large graphs without loops, where they add the most.
+- That lining up the ends adds no more than a quarter to the time on those graphs.
 - The wording of each `Problem` and `EntryProblem`.
 - That the examples above print what their comments say.
 - That a program whose nodes are records, tuples or trees can use the package.
 
-Tests also compare the answers with slow methods that use no flows, in case a claim says the wrong thing. Those go up to 10 nodes joined in any way and 150 in a narrow band, with weights that add up to the limit. With entries or highest levels, they go up to 6 nodes, with bounds up to 1,000,000.
+Tests also compare the answers with slow methods that use no flows, in case a claim says the wrong thing. Those go up to 10 nodes joined in any way and 150 in a narrow band, with weights that add up to the limit. With entries or highest levels, they go up to 6 nodes, with bounds up to 1,000,000. With the ends lined up, they go up to 4.
 
 ## Speed
 
@@ -144,6 +182,6 @@ The time grows faster than the number of edges, and is longest when loops span m
 
 If you don't need a limit, leave it out. A graph with no limit is solved in separate parts, and one with no loops can then be 100 times as fast as with a limit that it never reaches. An edge with a weight of 0 can still close a loop and join those parts, so leave that out too if you can.
 
-Floors alone cost about as much as no limit does. Once there's a ceiling or a limit, entries cost about as much as a limit, and up to four times that if many of them have large, different bounds. A bare chain is the exception: a limit on one is very quick, and such entries took 13 times as long (40 s for a million edges). Asking for the highest levels adds about half on a graph without loops, and little on others.
+Floors alone cost about as much as no limit does. Once there's a ceiling or a limit, entries cost about as much as a limit, and up to four times that if many of them have large, different bounds. A bare chain is the exception: a limit on one is very quick, and such entries took 13 times as long (40 s for a million edges). Asking for the highest levels adds about half on a graph without loops, and little on others. Lining up the ends adds a few percent at most.
 
 A million edges take up to about 800 MB. `rank` doesn't check that there's enough memory, and a graph near the limit of 2^26 edges can need tens of gigabytes.
