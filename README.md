@@ -182,6 +182,6 @@ The time grows faster than the number of edges, and is longest when loops span m
 
 If you don't need a limit, leave it out. A graph with no limit is solved in separate parts, and one with no loops can then be 100 times as fast as with a limit that it never reaches. An edge with a weight of 0 can still close a loop and join those parts, so leave that out too if you can.
 
-Floors alone cost about as much as no limit does. Once there's a ceiling or a limit, entries cost about as much as a limit, and up to four times that if many of them have large, different bounds. A bare chain is the exception: a limit on one is very quick, and such entries took 13 times as long (40 s for a million edges). Asking for the highest levels adds about half on a graph without loops, and little on others. Lining up the ends adds a few percent at most.
+Floors alone cost about as much as no limit does. Once there's a ceiling or a limit, entries cost about as much as a limit, and up to four times that if many of them have large, different bounds. A bare chain is the exception: a limit on one is very quick, and such entries took 13 times as long (40 s for a million edges). Asking for the highest levels adds about half on a graph without loops, and little on others. Lining up the ends added up to 5% on a million edges without loops.
 
 A million edges take up to about 800 MB. `rank` doesn't check that there's enough memory, and a graph near the limit of 2^26 edges can need tens of gigabytes.
