@@ -132,29 +132,30 @@ fn main() {
 
 ## What's proved
 
-These are the claims on `rank`, `rank_with`, `rank_with_highest` and `score` in peckingorder.stet and proved.stet. Some of their terms are in entry_rules.stet and end_rules.stet. They hold for every input, whether or not the ends are lined up, and the proofs cover the whole solver, which finds a circulation by the primal-dual method.
+These rules are proved of `rank`, `rank_with`, `rank_with_highest` and `score`, for every input whose nodes are Ints or Texts. The proofs cover the whole solver. The claims are in peckingorder.stet and proved.stet, and some of their terms are in entry_rules.stet and end_rules.stet.
 
 - A ranking always finishes, and never panics or overflows.
 - It fails in the cases above, and in no others. It reports the first problem, and a negative weight or a bad entry comes with its index.
-- `levels` has just the nodes that the edges and then the entries name, in the order that they first do. Each level is within the limit, and within all of its node's floors and ceilings.
-- No assignment that keeps those has a lower total penalty. Unless the ends are lined up, none with the same penalty puts any node lower.
-- With no limit and no ceiling, a graph without loops has a penalty of zero, whatever its floors.
+- `levels` has just the nodes that you name, in the order first named, taking the edges before the entries. Each level is within the limit, and within all of its node's floors and ceilings.
+- No assignment within those bounds has a lower total penalty. Unless the ends are lined up, none with the same penalty puts any node lower.
+- With no limit and no ceiling, a graph without loops has a penalty of zero, whatever its floors. A self-edge is a loop.
 - The offenders are exactly the edges that fail to climb, each listed once, in order, with the right fall and penalty.
-- Their penalties add up exactly to the total. It's never negative, and only passes the total weight if some floor is above 0.
-- Each highest level is exact. Some equally good assignment that keeps the entries and the limit, and is no taller than the answer, puts the node there, and no such one puts it higher.
+- Their penalties add up exactly to the total. The total is never negative, and can only be more than the total weight if some floor is above 0.
+- A node's highest level is exactly the highest that it has in any equally good assignment that keeps the entries and the limit, and puts no node above the answer's top level.
 - The highest levels are for the same nodes in the same order, and asking for them changes nothing else in the answer.
 - Lining up the ends puts each on the top level, or on its ceiling if that's lower. It moves only ends, never moves one down, and adds no level above the top one.
-- It never changes the total penalty, the score, the order of the nodes or the highest levels, and it leaves no end free to move.
-- The score of a result is from 0 to 1. It's 1 if there's no penalty, and otherwise it's 0 just when the penalty is at least the total weight. Up to there, it's within 10^-14 of its formula worked out in floats.
+- Lining them up never changes the total penalty, the score, the order of the nodes or the highest levels, and it leaves no end free to move.
+- A ranking's score is from 0 to 1. With no penalty, it's 1. With one, it's 0 just when the penalty is at least the total weight, and otherwise it's within 10^-14 of 1 − total penalty / total weight, worked out in floats. So a tiny penalty can still score 1.
 
 ### Where the proofs stop
 
-- The rankings and `score` are proved for nodes that are Ints and Texts. The solver only sees numbers, so for other nodes it's just the step between names and numbers that isn't proved. Comparing very deep values of a recursive type can run out of stack.
-- They set no limit on time or memory.
-- They rely on the claims of Stet's standard library and its graph package, which are proved separately.
+- For other kinds of node, the solver is still proved, since it only sees numbers. Turning the nodes into numbers and back isn't. Comparing very deep values of a recursive type can run out of stack.
+- The proofs set no limit on time or memory, and assume that neither runs out.
+- Your own claims can't yet rely on all of these rules. If one needs a ranking to finish, or a graph without loops to have no penalty, your release fails inside this package.
+- The proofs rely on the claims of Stet's standard library and its graph package, which are proved separately.
 - `stet add` reports 12 unproved guards and 8 loops that may not end, because it counts them without the rankings' claims. Those claims cover all of them.
 
-Many indexes and sums keep their guards at run time, but no answer is checked there.
+Many indexes and sums are still checked as the program runs, but none of these rules depends on checking an answer.
 
 ## What's only tested
 
