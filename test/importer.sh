@@ -3,14 +3,9 @@
 # nodes aren't the Ints or Texts that `rank` is proved for.
 set -e
 
-package=$PWD
-work=$(mktemp -d)
-trap 'rm -rf "$work"' EXIT
-cd "$work"
-stet new . tool empty
-stet add "$package" local/peckingorder
+. test/importers/program.sh
 
-cat > src/main.stet <<'END'
+release <<'END'
 import local/peckingorder { Edge, Entry }
 
 type Tree = leaf | node(List<Tree>)
@@ -31,5 +26,4 @@ fn main() {
 }
 END
 
-stet release
 test "$(out/main)" = "1,6 1,6 1,6"

@@ -1,0 +1,15 @@
+# Shared by the scripts that release a program of someone else's. It adds the package to a new
+# project, and moves there.
+package=$PWD
+work=$(mktemp -d)
+trap 'rm -rf "$work"' EXIT
+cd "$work"
+stet new . tool empty
+stet add "$package" local/peckingorder
+
+# Releases the program on standard input, with no saved proofs of its own.
+release() {
+  cat > src/main.stet
+  rm -rf proofs out
+  stet release
+}
