@@ -13,3 +13,9 @@ release() {
   rm -rf proofs out
   stet release
 }
+
+# Writes a program that makes the rankings' own claims of its calls. Its arguments are the type of
+# node and, to make just one of the claims, that one's number.
+copy_claims() {
+  awk -v node="$1" -v only="$2" -f "$package/test/importers/claims.awk" "$package"/*.stet
+}
