@@ -1,7 +1,7 @@
 # Notes
 
 ## Open questions
-- **Should an end with a ceiling below the top level be lined up past it?** The ticket puts every end on the top level, but rule 2 keeps every node within its ceilings, and the ticket doesn't mention them. So such an end rises only to its ceiling.
+None.
 
 ## Rules that must always hold
 1. No assignment that keeps my floors, ceilings and limit has a lower total penalty than the one I'm given.
@@ -18,6 +18,7 @@
 12. Lining up the ends never changes the total penalty or the score.
 13. It moves only ends, never moves one down, and adds no level above the top one.
 14. It changes no refusal, no highest level, and not the order of the nodes.
+15. If a ranking claims a rule, I can claim it of my own call on whole-number or text nodes, and my program is released.
 
 ## Other rules
 - The nodes are those that the edges or the entries name. To include one that stands alone, give it an entry with neither bound.

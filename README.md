@@ -151,7 +151,6 @@ These rules are proved of `rank`, `rank_with`, `rank_with_highest` and `score`, 
 
 - For other kinds of node, the solver is still proved, since it only sees numbers. Turning the nodes into numbers and back isn't. Comparing very deep values of a recursive type can run out of stack.
 - The proofs set no limit on time or memory, and assume that neither runs out.
-- Your own claims can't yet rely on all of these rules. If one needs a ranking to finish, or a graph without loops to have no penalty, your release fails inside this package.
 - The proofs rely on the claims of Stet's standard library and its graph package, which are proved separately.
 - `stet add` reports 12 unproved guards and 8 loops that may not end, because it counts them without the rankings' claims. Those claims cover all of them.
 

@@ -54,6 +54,10 @@ fn guess_heights(ranges: [Range], edges: [Edge], links: [Link]) -> List<Int> {
 
 // Moves each level into its range, and measures it from the floor.
 fn nearest_heights(ranges: [Range], levels: [Int]) -> List<Int> {
+  proved require levels.size == ranges.size, ranges.size <= 2 * max_edges
+  claim never panics
+  claim result.size == ranges.size + 1, every height in result { height >= 0 }
+
   var heights = List.filled(ranges.size + 1, 0)
   for node, range in ranges {
     heights[node] = levels[node].clamp(range.floor, range.ceiling) - range.floor

@@ -32,7 +32,7 @@ proof fn penalty_needs_a_loop(
 }
 
 proof fn follow_flow(edges: [Edge], links: [Link], flows: [Int], steps: [Int]) {
-  require is_flow_on(edges, links, flows)
+  require edges.size <= max_edges, is_flow_on(edges, links, flows)
   require is_walk(edges, steps), steps.all_distinct(step => step), flows[steps[steps.size - 1]] > 0
   claim has_loop(edges)
   decreases edges.size - steps.size
@@ -51,7 +51,7 @@ proof fn follow_flow(edges: [Edge], links: [Link], flows: [Int], steps: [Int]) {
 }
 
 proof fn found_loop(edges: [Edge], steps: [Int]) {
-  require is_loop(edges, steps), steps.size <= edges.size
+  require is_loop(edges, steps), steps.size <= max_edges
   claim has_loop(edges)
 }
 
