@@ -255,7 +255,7 @@ fn checked_graph<Node: Key + Copy + Owned>(
   var nodes = named
   ranges = apply_entries(edit nodes, entries, max_levels)
   proof floors_match(edges, entries, max_levels, nodes, ranges)
-  if i128(total_weight) * (agony.highest_floor(ranges) + 1) > max_total_weight {
+  if i128(total_weight) * (agony.find_highest_floor(ranges) + 1) > max_total_weight {
     fail EntryProblem.too_heavy_for_floors
   }
 
@@ -305,7 +305,8 @@ fn apply_entries<Node: Key + Copy + Owned>(
   entries: [Entry<Node>],
   max_levels: Int?,
 ) -> List<agony.Range> fails EntryProblem {
-  proved require (max_levels else 1) >= 1, nodes.size + entries.size <= 2 * max_edges
+  require nodes.size + entries.size <= 2 * max_edges
+  proved require (max_levels else 1) >= 1
   claim never panics
   claim succeeds == has_fit_entries(entries, max_levels)
   claim if fails problem { is_first_bad_entry(entries, max_levels, problem) }
@@ -344,7 +345,8 @@ fn answer_from<Node: Key + Owned>(
   lowest: [Int],
   line_up_ends: Bool,
 ) -> Hierarchy<Node> {
-  proved require agony.is_rankable(graph.ranges, graph.edges), graph.nodes.size == graph.ranges.size
+  require graph.nodes.size == graph.ranges.size
+  proved require agony.is_rankable(graph.ranges, graph.edges)
   proved require agony.is_answer(graph.ranges, graph.edges, lowest)
   claim never panics
   claim is_built_from(result, old graph, lowest, line_up_ends)
@@ -355,7 +357,8 @@ fn answer_from<Node: Key + Owned>(
 }
 
 fn hierarchy_of<Node: Key + Owned>(take graph: Graph<Node>, levels: [Int]) -> Hierarchy<Node> {
-  proved require agony.is_rankable(graph.ranges, graph.edges), graph.nodes.size == graph.ranges.size
+  require graph.nodes.size == graph.ranges.size
+  proved require agony.is_rankable(graph.ranges, graph.edges)
   proved require levels.size == graph.ranges.size
   proved require every level in levels { 0 <= level < agony.max_floor + levels.size }
   proved require agony.total(graph.edges, levels) <= max_total_weight

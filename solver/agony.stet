@@ -1,4 +1,8 @@
 // Minimizes agony on a graph whose nodes are numbered, by way of its dual, a circulation problem.
+//
+// No `proved require` in this package calls ordinary code, even by way of a spec function, and not
+// even `Int.max_value` or a Map's `size`. An importer's release would have to assume that the code
+// returns, which `must not panic` doesn't allow. test/importer_no_panic.sh checks this.
 
 // This covers the whole solver. It's not in peckingorder.stet, where it would stop the release of a
 // program whose nodes are of a recursive type, since comparing those can run out of stack.
@@ -108,7 +112,7 @@ fn links_for(ranges: [Range], edges: [Edge]) -> List<Link> {
     rise: 1 + ranges[edge.from].floor - ranges[edge.to].floor,
   })
 
-  top = highest_needed(ranges)
+  top = find_highest_floor(ranges) + ranges.size - 1
   if ranges.all(range => range.ceiling >= top) { return links }
 
   ground = ranges.size
@@ -123,19 +127,26 @@ fn links_for(ranges: [Range], edges: [Edge]) -> List<Link> {
   links
 }
 
-// The lowest levels leave none empty above the highest floor, so no node gets higher than this.
-fn highest_needed(ranges: [Range]) -> Int { highest_floor(ranges) + ranges.size - 1 }
-
-pub fn highest_floor(ranges: [Range]) -> Int {
+pub fn find_highest_floor(ranges: [Range]) -> Int {
   claim never panics
-  claim every range in ranges { range.floor <= result }
-  claim result == 0 or any range in ranges { range.floor == result }
+  claim result == highest_floor(ranges)
 
   var floor = 0
   for range in ranges { floor = max(floor, range.floor) }
 
   floor
 }
+
+pub spec fn highest_floor(ranges: [Range]) -> Int {
+  claim every range in ranges { range.floor <= result }
+  claim result == 0 or any range in ranges { range.floor == result }
+
+  last = ranges.last() else return 0
+  max(highest_floor(ranges[..ranges.size - 1]), last.floor)
+}
+
+// The lowest levels leave none empty above the highest floor, so no node gets higher than this.
+spec fn highest_needed(ranges: [Range]) -> Int { highest_floor(ranges) + ranges.size - 1 }
 
 pub spec fn is_rankable(ranges: [Range], edges: [Edge]) -> Bool {
   edges.size <= max_edges

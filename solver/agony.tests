@@ -87,7 +87,7 @@ test "with a range for each node, it agrees with trying every assignment" (
   })
 
   var edges = sample.map(edge => Edge { from: edge.from % 4, to: edge.to % 4, weight: edge.weight })
-  worst = edges.sum(edge => edge.weight) * (highest_floor(ranges) + 1)
+  worst = edges.sum(edge => edge.weight) * (find_highest_floor(ranges) + 1)
   if is_heavy and worst > 0 {
     for edit edge in edges { edge.weight *= max_total_weight / worst }
   }

@@ -18,8 +18,10 @@ pub type Components {
 
 pub inline fn Components.count(self) -> Size { @starts.size - 1 }
 
+pub spec fn Components.are_at_most(self, count: Int) -> Bool { @starts.size - 1 <= count }
+
 pub inline fn Components.members(self, component: Size) -> [u32] {
-  proved require component < @count()
+  proved require component < @starts.size - 1
   claim never panics
   claim every node in result { node < @labels.size and @labels[node] == component }
   claim every node, label in @labels {
@@ -31,7 +33,7 @@ pub inline fn Components.members(self, component: Size) -> [u32] {
 
 // The same components in the opposite order, which suits the links if they're turned around.
 pub fn Components.reversed(self) -> Components {
-  proved require @count() <= max_size
+  proved require @are_at_most(max_size)
   claim never panics
   claim result.labels.size == @labels.size
   claim every node, label in @labels { result.labels[node] == @count() - 1 - label }

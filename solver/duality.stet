@@ -7,6 +7,9 @@
 // The most nodes or links, and the largest rise. The graph package takes no more than this.
 pub const max_size = 1 << 30
 
+// For clauses, which mustn't call `Int.max_value`: see the top of agony.stet.
+pub const max_int = Int.max_value()
+
 pub type Rise = Int where -max_size <= it <= max_size
 
 // Carries a flow from 0 to `capacity`. Each unit gains `rise`, which is also how many levels `to`
@@ -18,7 +21,7 @@ pub spec fn is_solvable(node_count: Int, links: [Link]) -> Bool {
   node_count <= max_size
     and 2 * links.size <= max_size
     and joins(links, node_count)
-    and cost(links, []) < Int.max_value()
+    and cost(links, []) < max_int
 }
 
 pub spec fn joins(links: [Link], node_count: Int) -> Bool {

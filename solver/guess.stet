@@ -20,7 +20,7 @@ fn guess_heights(ranges: [Range], edges: [Edge], links: [Link]) -> List<Int> {
   claim result.size == ranges.size + 1, every height in result { height >= 0 }
 
   // With no ceiling to pull against them, the floors leave nothing to find.
-  top = highest_floor(ranges)
+  top = find_highest_floor(ranges)
   if top < radix or links.size == edges.size {
     return nearest_heights(ranges, List.filled(ranges.size, top))
   }

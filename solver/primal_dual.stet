@@ -6,7 +6,7 @@
 
 part proofs/primal_dual
 
-import ./duality { Link, agrees, circulates, cost }
+import ./duality { Link, agrees, circulates, cost, max_int }
 import ./frontier { Frontier }
 import ./layout
 import ./residual { Residual, surplus }
@@ -110,16 +110,16 @@ fn has_headroom(links: [Link], flows: [Int], levels: [Int]) -> Bool {
   spec height = levels.max() else 0
   var total_flow: i128 = 0, ceiling: i128 = levels.max() else 0
   for index, link in links {
-    invariant total_flow == flows[..index].sum(), 0 <= total_flow < Int.max_value()
-    invariant ceiling == height + cost(links[..index], levels), ceiling <= Int.max_value()
+    invariant total_flow == flows[..index].sum(), 0 <= total_flow < max_int
+    invariant ceiling == height + cost(links[..index], levels), ceiling <= max_int
 
     shortfall = i128(link.rise) + levels[link.from] - levels[link.to]
     if shortfall > 0 { ceiling += link.capacity * shortfall }
     total_flow += flows[index]
-    if max(total_flow, ceiling) >= Int.max_value() { return false }
+    if max(total_flow, ceiling) >= max_int { return false }
   }
 
-  ceiling < Int.max_value()
+  ceiling < max_int
 }
 
 // `height` is at least as high as any level.
@@ -156,9 +156,7 @@ fn mirror(edit network: Residual, edit levels: [Int], height: Int) {
 // farthest excess rises, and returns that amount.
 fn raise_levels(network: Residual, edit levels: [Int]) -> Int {
   proved require is_feasible(network, levels)
-  proved require every level in levels {
-    level + cost(network.layout.links, levels) < Int.max_value()
-  }
+  proved require every level in levels { level + cost(network.layout.links, levels) < max_int }
 
   claim never panics
   claim terminates
@@ -185,7 +183,7 @@ type Search {
   beyond: Frontier = Frontier.new(),
 }
 
-const unreached = Int.max_value()
+const unreached = max_int
 
 // Searches backward from all the deficits until it has found every excess, and returns the
 // distances and how far it got.

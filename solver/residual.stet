@@ -2,7 +2,7 @@
 
 part proofs/residual
 
-import ./duality { Link, Rise, inflow, max_size }
+import ./duality { Link, Rise, inflow, max_int, max_size }
 import ./layout as layouts { Layout }
 
 // One direction of a link. Its twin is the other direction, which takes flow back, so the two
@@ -24,7 +24,7 @@ pub type Residual {
   claim are_ranges(@starts, @excess.size, @arcs.size)
   claim are_arcs_of(@layout, @flows, @starts, @arcs)
   claim is_excess_of(@layout.links, @flows, @excess)
-  claim surplus(@excess) == shortfall(@excess), surplus(@excess) < Int.max_value()
+  claim surplus(@excess) == shortfall(@excess), surplus(@excess) < max_int
 
 // The total of the excesses, and that of the deficits.
 pub spec fn surplus(excess: [Int]) -> Int {
@@ -43,7 +43,7 @@ pub spec fn shortfall(excess: [Int]) -> Int {
 // the link's flow.
 pub fn of_links(node_count: Size, links: [Link], flows: [Int]) -> (Residual, List<u32>) {
   proved require duality.is_solvable(node_count, links), can_carry(links, flows)
-  proved require flows.sum() < Int.max_value()
+  proved require flows.sum() < max_int
   claim never panics
   claim result.0.excess.size == node_count, result.0.flows == flows
   claim result.0.layout.links == links, result.0.layout.is_whole()
@@ -153,10 +153,10 @@ fn place_arcs(
 
 fn first_excess(node_count: Size, links: [Link], flows: [Int]) -> List<Int> {
   proved require duality.joins(links, node_count), can_carry(links, flows)
-  proved require flows.sum() < Int.max_value()
+  proved require flows.sum() < max_int
   claim never panics
   claim result.size == node_count, is_excess_of(links, flows, result)
-  claim surplus(result) == shortfall(result), surplus(result) < Int.max_value()
+  claim surplus(result) == shortfall(result), surplus(result) < max_int
 
   var excess = List.filled(node_count, 0)
   for index, link in links {
@@ -177,7 +177,7 @@ pub inline fn Residual.node_count(self) -> Size { @excess.size }
 pub inline fn Residual.has_excess(self) -> Bool { @excess.any(excess => excess > 0) }
 
 pub inline fn Residual.arcs_from(self, node: Size) -> [Arc] {
-  proved require node < @node_count()
+  proved require node < @excess.size
   claim never panics
 
   @arcs[@starts[node]..@starts[node + 1]]
@@ -334,7 +334,9 @@ pub spec fn separates(cut: [Bool], excess: [Int]) -> Bool {
 // The twin of the arc at this position has room, and enters the marked nodes.
 pub spec fn Residual.leaks(self, cut: [Bool], position: Int) -> Bool {
   arc = @arcs.get(position) else return false
-  arc.twin_has_room() and cut.get(@layout.source(position)) == true and cut.get(arc.target) == false
+  arc.room < arc.capacity
+    and cut.get(@layout.source(position)) == true
+    and cut.get(arc.target) == false
 }
 
 pub spec fn Residual.is_tight(self, levels: [Int], position: Int) -> Bool {

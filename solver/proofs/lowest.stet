@@ -16,12 +16,9 @@ spec fn lists_both_ends(network: graph.Network, node_count: Int, links: [Link]) 
   network.graph.node_count == node_count
     and network.edge_count == links.size
     and every index, link in links {
-      is_listed(network, link.from, index) and is_listed(network, link.to, index)
+      network.has_numbered_edge(link.from, link.to, index)
+        and network.has_numbered_edge(link.to, link.from, index)
     }
-}
-
-spec fn is_listed(network: graph.Network, node: Size, index: Int) -> Bool {
-  node < network.graph.node_count and any listed in network.out_edges(node) { listed == index }
 }
 
 spec fn Demands.is_valid(self) -> Bool {

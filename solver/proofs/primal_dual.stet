@@ -16,11 +16,11 @@ spec fn is_between_phases(network: Residual, levels: [Int], height: Int) -> Bool
   is_feasible(network, levels)
     and height >= 0
     and (every level in levels { level <= height })
-    and height + cost(network.layout.links, levels) < Int.max_value()
+    and height + cost(network.layout.links, levels) < max_int
 }
 
 spec fn is_safe_start(links: [Link], flows: [Int], levels: [Int]) -> Bool {
-  flows.sum() < Int.max_value() and (levels.max() else 0) + cost(links, levels) < Int.max_value()
+  flows.sum() < max_int and (levels.max() else 0) + cost(links, levels) < max_int
 }
 
 proof fn flat_start_is_safe(links: [Link], flows: [Int], levels: [Int]) {
@@ -45,7 +45,7 @@ spec fn is_relaxed(network: Residual, levels: [Int], distances: [Int], position:
   arc = network.arcs.get(position) else return true
   source = network.layout.source(position)
   slack = (levels.get(source) else 0) - (levels.get(arc.target) else 0) + arc.rise
-  not arc.twin_has_room()
+  arc.room >= arc.capacity
     or (distances.get(arc.target) else 0) <= (distances.get(source) else 0) + slack
 }
 
