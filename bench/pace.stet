@@ -11,8 +11,12 @@ pub fn time_shallow_graph(edge_count: Size) -> Duration {
     edges.push(Edge { from, to, weight: rng.between(1, 1000) })
   }
 
+  time_ranking(edges, none)
+}
+
+pub fn time_ranking(edges: [Edge<Int>], max_levels: Int?) -> Duration {
   start = Clock.monotonic()
-  _ = peckingorder.rank(edges) catch problem { panic("{problem}") }
+  _ = peckingorder.rank(edges, max_levels) catch problem { panic("{problem}") }
   Clock.monotonic() - start
 }
 
