@@ -12,6 +12,11 @@ const cut_off: u32 = 0xffff_ffff
 // What it costs to take a node from the queue, counted in arcs that could be scanned instead.
 const visit_cost = 4
 
+// How long a round may look for detours, counted in halves of the work that `relabel_all` takes.
+const max_effort = 16
+
+type Effort = Int where 1 <= it <= max_effort
+
 // Afterward, no node with an excess has a path to a deficit. What's left of an excess may have
 // moved to another node.
 pub fn route(edit network: Residual) {
@@ -20,7 +25,7 @@ pub fn route(edit network: Residual) {
   claim is_no_worse(old network, network)
   claim surplus(network.excess) < surplus(old network.excess) or (old network).is_stuck()
 
-  var labels = List.filled(network.node_count(), cut_off)
+  var labels = List.filled(network.node_count(), cut_off), effort: Effort = 1
   loop {
     invariant surplus(network.excess) < surplus(old network.excess)
       or identical(network, old network)
@@ -30,16 +35,19 @@ pub fn route(edit network: Residual) {
 
     // A large excess that should spread over many small deficits tends to visit them one at a
     // time. In the mirror image they all come to it at once, so the rounds take turns.
-    if not push_round(edit network, edit labels) { return }
+    if not push_round(edit network, edit labels, effort) { return }
     network.mirror()
-    moved = push_round(edit network, edit labels)
+    moved = push_round(edit network, edit labels, effort)
     network.mirror()
     if not moved { return }
+
+    // Where most of the network is nearly full, exact labels only show the way for a few units.
+    effort = min(effort + 1, max_effort)
   }
 }
 
 // Gets some of the excess to a deficit, or returns false if none can get there.
-fn push_round(edit network: Residual, edit labels: [u32]) -> Bool {
+fn push_round(edit network: Residual, edit labels: [u32], effort: Effort) -> Bool {
   proved require labels.size == network.excess.size
   claim never panics
   claim terminates
@@ -57,7 +65,7 @@ fn push_round(edit network: Residual, edit labels: [u32]) -> Bool {
   }
 
   sweep(edit network, labels, nearest_first)
-  find_detours(edit network, edit labels, nearest_first)
+  find_detours(edit network, edit labels, nearest_first, effort)
   true
 }
 
@@ -156,8 +164,8 @@ fn sweep(edit network: Residual, labels: [u32], nearest_first: [u32]) {
 }
 
 // Relabels each node whose excess is stuck, and pushes again. Excess that has no way out would go
-// back and forth for a long time, so this stops after about as much work as `relabel_all` takes.
-fn find_detours(edit network: Residual, edit labels: [u32], nearest_first: [u32]) {
+// back and forth for a long time, so this stops once the effort is spent.
+fn find_detours(edit network: Residual, edit labels: [u32], nearest_first: [u32], effort: Effort) {
   proved require labels.size == network.excess.size,
     every node in nearest_first { node < labels.size }
   claim never panics
@@ -169,7 +177,7 @@ fn find_detours(edit network: Residual, edit labels: [u32], nearest_first: [u32]
     if network.excess[node] > 0 { queue.push_back(node) }
   }
 
-  var budget = (network.arcs.size + network.node_count()) / 2
+  var budget = (network.arcs.size + network.node_count()) / 2 * effort
   while budget > 0 and queue.pop_front() is some(node) {
     invariant is_no_worse(old network, network), have_no_deficit(queue.items(), network.excess)
 
@@ -203,15 +211,21 @@ inline fn push_downhill(
       or has_excess_below(network.excess, labels, labels[node])
   }
 
+  // Odd labels try their arcs from last to first. If all went the same way, the flow through a grid
+  // would pile up along one side.
+  (start, end) = (Int(network.starts[node]), Int(network.starts[node + 1]))
+  is_reversed = labels[node] % 2 == 1
   var lowest = cut_off
-  for position in network.starts[node]..network.starts[node + 1] {
+  for turn in start..end {
     invariant (old network.excess)[node] == 0
       or surplus(network.excess) < surplus(old network.excess)
       or has_excess_below(network.excess, labels, labels[node])
-      or (identical(network, old network) and every earlier in network.starts[node]..position {
-        not goes_down(network, labels, node, earlier)
+      or (identical(network, old network) and every other in start..end {
+        (if is_reversed { start + end - 1 - other } else { other }) >= turn
+          or not goes_down(network, labels, node, other)
       })
 
+    position = if is_reversed { start + end - 1 - turn } else { turn }
     proof residual.arc_leaves(network, node, position)
     if network.arcs[position].room == 0 { continue }
     target = network.arcs[position].target
