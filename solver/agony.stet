@@ -8,7 +8,7 @@
 // program whose nodes are of a recursive type, since comparing those can run out of stack.
 must not panic
 
-part ends, guess, proofs/agony, proofs/loops
+part ends, proofs/agony, proofs/loops
 
 import ./circulation
 import ./components { Components }
@@ -51,8 +51,7 @@ pub fn solve(ranges: [Range], edges: [Edge]) -> Optimum {
 
   links = links_for(ranges, edges)
   proof model_is_solvable(ranges, edges, links)
-  (solution, components) =
-    circulation.solve(ranges.size + 1, links, guess_heights(ranges, edges, links))
+  (solution, components) = circulation.solve(ranges.size + 1, links, flat_heights(ranges))
   levels = above_floors(ranges, solution.levels)
   proof solution_is_answer(ranges, edges, links, solution, levels)
   proof if has_no_ceiling(ranges) { penalty_needs_a_loop(ranges, edges, links, solution, levels) }
@@ -86,6 +85,18 @@ pub fn Optimum.highest_levels(self, ranges: [Range], edges: [Edge]) -> List<Int>
   }
 
   raised
+}
+
+// Puts every node on the highest floor, and the ground on 0. It's where the solver starts from.
+fn flat_heights(ranges: [Range]) -> List<Int> {
+  proved require ranges.size <= 2 * max_edges
+  claim never panics
+  claim result.size == ranges.size + 1, lowest.are_levels(result)
+
+  top = find_highest_floor(ranges)
+  var heights = ranges.map(range => top - range.floor)
+  heights.push(0)
+  heights
 }
 
 fn above_floors(ranges: [Range], heights: [Int]) -> List<Int> {

@@ -6,11 +6,11 @@ import ./lowest { guides, is_inner, is_lowest }
 import ./primal_dual { Solution }
 import ./scaling
 
-// The search starts from the levels in `guess`, which only affect its time. It also returns the
-// strong components.
-pub fn solve(node_count: Size, links: [Link], take guess: List<Int>) -> (Solution, Components) {
+// The search starts from the levels in `guess`, which only affect its time and may pass the
+// ceilings. It also returns the strong components.
+pub fn solve(node_count: Size, links: [Link], guess: [Int]) -> (Solution, Components) {
   proved require duality.is_solvable(node_count, links)
-  proved require guess.size == node_count, every level in guess { level >= 0 }
+  proved require guess.size == node_count, lowest.are_levels(guess)
   claim never panics
   claim terminates
   claim result.0.solves(node_count, links), is_lowest(links, result.0.flows, result.0.levels)

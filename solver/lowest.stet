@@ -14,6 +14,10 @@ import ./frontier { Frontier }
 // Each node adds at most one rise, so no level passes this.
 pub const max_level = max_size * max_size
 
+pub spec fn are_levels(levels: [Int]) -> Bool {
+  every level in levels { 0 <= level <= max_level }
+}
+
 // No levels that agree with the flows have any node lower, unless they go below 0.
 pub spec fn is_lowest(links: [Link], flows: [Int], levels: [Int]) -> Bool {
   opaque

@@ -4,7 +4,9 @@
 // small capacities it takes few, and that solution is a near draft for slightly larger ones. Only
 // the last stage decides the answer, so the others just affect the time.
 
+import ./digits
 import ./duality { Link, cost }
+import ./lowest
 import ./primal_dual { Solution, improve }
 
 // A shallow graph is solved within this many rounds, and stages would only slow it down.
@@ -20,16 +22,16 @@ type Unit = Int where it >= 1
 pub fn solve(
   node_count: Size,
   links: [Link],
-  take guess: List<Int>,
+  guess: [Int],
   direct_rounds: Size = usual_direct_rounds,
 ) -> Solution {
   proved require duality.is_solvable(node_count, links)
-  proved require guess.size == node_count, every level in guess { level >= 0 }
+  proved require guess.size == node_count, lowest.are_levels(guess)
   claim never panics
   claim terminates
   claim result.solves(node_count, links)
 
-  var draft = Solution { flows: List.filled(links.size, 0), levels: guess }
+  var draft = digits.descend(links, guess)
   if improve(node_count, links, edit draft, max_rounds: direct_rounds) { return draft }
 
   var unit = coarsest_unit(links)
