@@ -7,11 +7,38 @@
 import ./duality { Link, max_size }
 import ./lowest { are_levels }
 import ./primal_dual { Solution }
+import ./split
 
 // Each stage's unit of levels is this many times the next one's.
 const radix = 8
 
+// Looking for a better base can be as slow as the problem itself, so it only gets this many rounds.
+const base_rounds = 2
+
 type Unit = Int where 1 <= it <= lowest.max_level
+
+pub fn has_ceiling(node_count: Size, links: [Link]) -> Bool {
+  links.any(link => link.to == node_count - 1)
+}
+
+// Returns the best levels with no ceilings, if they're quick to find from the guess. They always
+// are in a graph without loops.
+pub fn free_levels(links: [Link], guess: [Int]) -> List<Int>? {
+  proved require duality.is_solvable(guess.size, links), are_levels(guess)
+  claim never panics
+  claim terminates
+  claim if result is some(levels) { levels.size == guess.size and are_levels(levels) }
+
+  free = links.filter(link => link.to != guess.size - 1)
+  prove duality.cost(free, []) <= duality.cost(links, [])
+  (components, inner) = split.inner_links(guess.size, free)
+  var within = Solution { flows: List.filled(inner.size, 0), levels: guess }
+  if not primal_dual.improve(guess.size, inner, edit within, max_rounds: base_rounds) {
+    return none
+  }
+
+  split.whole_solution(free, components, within).levels
+}
 
 // The nodes drop from `base`. The nearer that is to the best levels with no ceilings, the better
 // the draft.

@@ -27,3 +27,16 @@ test "a chain that has to shorten is drafted to within a digit of the best level
     expect (draft.levels[node] - max(node - 500, 0)).abs() <= radix
   }
 }
+
+test "the free levels leave out the ceilings, and give way only inside a loop" {
+  links = [
+    Link { from: 0, to: 1, capacity: 2, rise: 1 },
+    Link { from: 1, to: 2, capacity: 2, rise: 1 },
+    Link { from: 2, to: 1, capacity: 1, rise: 1 },
+    Link { from: 3, to: 2, capacity: Int.max_value(), rise: 0 },
+    Link { from: 2, to: 3, capacity: Int.max_value(), rise: 0 },
+  ]
+
+  expect has_ceiling(4, links) and not has_ceiling(4, links[..4])
+  expect free_levels(links, [0, 0, 0, 0]) is some(levels) and levels == [0, 1, 2, 0]
+}

@@ -30,6 +30,10 @@ pub spec fn Solution.solves(self, node_count: Int, links: [Link]) -> Bool {
     and agrees(links, @flows, @levels)
 }
 
+// Progress is slow if the work that's left would take more than this many rounds at the last one's
+// pace. That's about what it costs to start again from a better draft.
+const patience = 48
+
 // Turns any draft into a solution, or returns false if that takes more than `max_rounds` of two
 // phases each. The nearer the draft is to a solution, the fewer it tends to take.
 pub fn improve(
@@ -37,12 +41,17 @@ pub fn improve(
   links: [Link],
   edit draft: Solution,
   max_rounds: Size? = none,
+  stops_if_slow: Bool = false,
 ) -> Bool {
   proved require duality.is_solvable(node_count, links), draft.is_draft(node_count, links)
   claim never panics
   claim terminates
   claim draft.is_draft(node_count, links)
-  claim if result { draft.solves(node_count, links) } else { max_rounds is not none }
+  claim if result {
+    draft.solves(node_count, links)
+  } else {
+    max_rounds is not none or stops_if_slow
+  }
 
   var levels = replace(edit draft.levels, [])
   var flows = agreeing_flows(links, draft.flows, levels)
@@ -63,13 +72,19 @@ pub fn improve(
       (rounds_left is none) == (max_rounds is none)
     decreases work_left(network, levels)
 
+    before = network.total_excess()
+
     // A phase only leads an excess to its nearest deficit, so one large excess could need a phase
     // for each of many small deficits. In the mirror image, they all come to it at once.
     run_phase(edit network, edit levels, edit height)
+    if not network.has_excess() { break }
     mirror(edit network, edit levels, height)
     run_phase(edit network, edit levels, edit height)
     mirror(edit network, edit levels, height)
     if rounds_left is some(count) { rounds_left = count - 1 }
+
+    after = network.total_excess()
+    if stops_if_slow and before - after < after / patience { break }
   }
 
   proof residual.excess_is_inflow(network)

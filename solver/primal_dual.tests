@@ -61,3 +61,12 @@ test "a draft whose cost or flows would overflow is dropped" {
   draft = Solution { flows: [most, most], levels: [0, 0] }
   expect improve(2, wide, edit draft) and samples.is_solved(wide, draft)
 }
+
+test "slow progress is reported on request, and the work can go on" {
+  // Each phase only opens one more of the ways back.
+  var links = List.filled_by(300, at => Link { from: 0, to: 1, capacity: 1, rise: -at })
+  links.push(Link { from: 1, to: 0, capacity: 300, rise: 1000 })
+  var draft = Solution { flows: List.filled(links.size, 0), levels: [0, 0] }
+  expect not improve(2, links, edit draft, stops_if_slow: true)
+  expect improve(2, links, edit draft) and samples.is_solved(links, draft)
+}

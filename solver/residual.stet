@@ -176,6 +176,20 @@ pub inline fn Residual.node_count(self) -> Size { @excess.size }
 
 pub inline fn Residual.has_excess(self) -> Bool { @excess.any(excess => excess > 0) }
 
+pub fn Residual.total_excess(self) -> Int {
+  claim never panics
+  claim result == surplus(@excess)
+
+  var total = 0
+  for node, excess in @excess {
+    invariant total == surplus(@excess[..node])
+
+    total += max(excess, 0)
+  }
+
+  total
+}
+
 pub inline fn Residual.arcs_from(self, node: Size) -> [Arc] {
   proved require node < @excess.size
   claim never panics

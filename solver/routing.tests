@@ -6,8 +6,6 @@ const node_count = 7
 type Node = Int where 0 <= it < node_count
 data Pipe { from: Node, to: Node, capacity: u8, is_full: Bool }
 
-fn total_excess(network: Residual) -> Int { network.excess.sum(excess => max(excess, 0)) }
-
 // How much of the excess can reach a deficit, according to the graph package.
 fn most_that_can_move(network: Residual) -> Int {
   source = node_count
@@ -33,7 +31,7 @@ test "routing moves as much as a maximum flow does, and loses nothing" (pipes: L
   (before, backward_arcs) = residual.of_links(node_count, links, flows)
   var after = copy before
   route(edit after)
-  expect total_excess(before) - total_excess(after) == most_that_can_move(before)
+  expect before.total_excess() - after.total_excess() == most_that_can_move(before)
 
   var excess = List.filled(node_count, 0)
   for index, link in links {

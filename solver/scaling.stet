@@ -1,8 +1,8 @@
 // Solves a circulation problem in stages, from coarse capacities to the exact ones.
 //
 // From flat levels, a deep graph can take the primal-dual method about a phase for each level. With
-// small capacities it takes few, and that solution is a near draft for slightly larger ones. Only
-// the last stage decides the answer, so the others just affect the time.
+// small capacities it usually takes few, and that solution is a near draft for slightly larger
+// ones. Only the last stage decides the answer, so the others just affect the time.
 
 import ./digits
 import ./duality { Link, cost }
@@ -32,9 +32,15 @@ pub fn solve(
   claim result.solves(node_count, links)
 
   var draft = digits.descend(links, guess)
+  coarsest = coarsest_unit(links)
+  if coarsest == 1 {
+    first_stage(links, guess, edit draft)
+    return draft
+  }
+
   if improve(node_count, links, edit draft, max_rounds: direct_rounds) { return draft }
 
-  var unit = coarsest_unit(links)
+  var unit = coarsest
   for edit flow in draft.flows { flow /= unit }
 
   while unit >= ratio {
@@ -43,7 +49,11 @@ pub fn solve(
 
     coarse = in_units(links, unit)
     proof narrower_is_solvable(node_count, links, coarse)
-    _ = improve(node_count, coarse, edit draft)
+    if unit == coarsest {
+      first_stage(coarse, guess, edit draft)
+    } else {
+      _ = improve(node_count, coarse, edit draft)
+    }
 
     // The next stage cuts each flow down to its link's capacity.
     for edit flow in draft.flows { flow = flow.saturating_mul(ratio) }
@@ -53,6 +63,22 @@ pub fn solve(
 
   _ = improve(node_count, links, edit draft)
   draft
+}
+
+// Small capacities can still take many phases, if many links share the flow. In a grid with a
+// ceiling, each phase adds just a path or two. So if it's slow, this starts again from the levels
+// that would be best with no ceilings, and lowers them a digit at a time.
+fn first_stage(links: [Link], guess: [Int], edit draft: Solution) {
+  proved require duality.is_solvable(guess.size, links), lowest.are_levels(guess)
+  proved require draft.is_draft(guess.size, links)
+  claim never panics
+  claim terminates
+  claim draft.solves(guess.size, links), draft.is_draft(guess.size, links)
+
+  stops_if_slow = digits.has_ceiling(guess.size, links)
+  if improve(guess.size, links, edit draft, stops_if_slow: stops_if_slow) { return }
+  if digits.free_levels(links, guess) is some(base) { draft = digits.descend(links, base) }
+  _ = improve(guess.size, links, edit draft)
 }
 
 // The largest power of `ratio` that fits in the capacity of a link that isn't unbreakable.
