@@ -1,0 +1,25 @@
+#!/bin/sh
+# Holds the peak memory of a ranking to README.md's figure. Its arguments are pairs of a kind of
+# graph and a kind of bound, from bench/memory.stet.
+set -e
+
+if ! test -r /proc/self/status; then
+  echo "it reads the peak memory from Linux" > "$SKIP_FILE"
+  exit
+fi
+
+work=$(mktemp -d)
+trap 'rm -r "$work"' EXIT
+stet build bench/memory.stet -o "$work/program"
+
+figure() { sed -n "s/.* \([0-9][0-9]*\) $1.*/\1/p" README.md; }
+
+test $# -gt 0 || set -- pairs two_levels
+while test $# -gt 0; do
+  "$work/program" "$1" "$2" > "$work/report"
+  read -r edges nodes entries peak < "$work/report"
+  allowed=$(($(figure 'MB\. `rank`') * edges))
+  echo "$1, $2: $peak bytes, with $allowed allowed"
+  test "$peak" -le "$allowed"
+  shift 2
+done
