@@ -163,6 +163,7 @@ Many indexes and sums are still checked as the program runs, but none of these r
 - That at 40,000 edges, entries with bounds up to 1,000,000 take no more than 20 times as long as a level limit or a shallow graph, whichever is slower.
 - That the highest levels no more than double the time on large graphs without loops, where they add the most.
 - That lining up the ends adds no more than a quarter to the time on those graphs.
+- The figure for memory, on 35 rankings of Int nodes, with up to 1.4 million edges, 2 million nodes and 20 million entries.
 - The wording of each `Problem` and `EntryProblem`.
 - That the examples above print what their comments say.
 - That a program whose nodes are records, tuples or trees can use the package.
@@ -184,4 +185,10 @@ If you don't need a limit, leave it out. A graph with no limit is solved in sepa
 
 Floors alone cost about as much as no limit does. Once there's a ceiling or a limit, entries cost about as much as a limit, and up to four times that if many of them have large, different bounds. A bare chain is the exception: a limit on one is very quick, and such entries took 13 times as long (40 s for a million edges). Asking for the highest levels adds about half on a graph without loops, and little on others. Lining up the ends added up to 5% on a million edges without loops.
 
-A million edges take up to about 800 MB. `rank` doesn't check that there's enough memory, and a graph near the limit of 2^26 edges can need tens of gigabytes.
+## Memory
+
+Any ranking takes at most 450 bytes for each edge, plus 800 bytes for each node, plus 50 bytes for each entry, on top of what your program takes to start. So a million edges on 200,000 nodes take at most 610 MB, and on two million nodes, 2.05 GB.
+
+With Int nodes, that includes your own lists and the answer. With other nodes, add the size of your lists, and two copies of each node. The most that was measured is under four fifths of the figure. It's far less with no limit and no ceiling, which are what make nodes costly.
+
+`rank` doesn't check that there's enough memory, and a graph near the limit of 2^26 edges can need tens of gigabytes.

@@ -13,12 +13,15 @@ trap 'rm -r "$work"' EXIT
 stet build bench/memory.stet -o "$work/program"
 
 figure() { sed -n "s/.* \([0-9][0-9]*\) $1.*/\1/p" README.md; }
+per_edge=$(figure 'bytes for each edge')
+per_node=$(figure 'bytes for each node')
+per_entry=$(figure 'bytes for each entry')
 
 test $# -gt 0 || set -- pairs two_levels
 while test $# -gt 0; do
   "$work/program" "$1" "$2" > "$work/report"
   read -r edges nodes entries peak < "$work/report"
-  allowed=$(($(figure 'MB\. `rank`') * edges))
+  allowed=$((per_edge * edges + per_node * nodes + per_entry * entries))
   echo "$1, $2: $peak bytes, with $allowed allowed"
   test "$peak" -le "$allowed"
   shift 2
