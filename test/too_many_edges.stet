@@ -1,4 +1,5 @@
-// Gives `rank` one edge more than it takes. That needs a gigabyte, which is too much for a test.
+// Gives the rankings one edge or entry more than they take. That needs gigabytes, which is too much
+// for a test.
 import peckingorder { Edge, Entry, Problem }
 
 fn problem_with(edges: [Edge<u8>], max_levels: Int?) -> Problem? {
@@ -14,7 +15,24 @@ fn problem_with_entry(edges: [Edge<u8>]) -> Problem? {
   none
 }
 
+const too_many = "there are more than 67108864 edges and entries together"
+
+// Returns the levels, or the message that the ranking is refused with.
+fn outcome(edges: [Edge<u8>], entries: [Entry<u8>]) -> Text {
+  hierarchy = peckingorder.rank_with(edges, entries) catch Problem(problem) { return "{problem}" }
+  "{hierarchy.levels.values()}"
+}
+
+fn try_entries() {
+  edge = [Edge<u8> { from: 0, to: 1 }]
+  entries = List.filled(1 << 26, Entry<u8> { node: 0 })
+  if outcome(edge, entries) != too_many { panic("the message should count the entries") }
+  if outcome(edge, entries[1..]) != "[0, 1]" { panic("one entry fewer should be ranked") }
+}
+
 fn main() {
+  try_entries()
+
   var edges = List.filled((1 << 26) + 1, Edge<u8> { from: 0, to: 1 })
   if problem_with(edges, none) != :too_many_edges { panic("the extra edge should be refused") }
   if problem_with(edges, 0) != :limit_below_one { panic("a bad limit comes before the count") }
