@@ -28,6 +28,19 @@ fn try_entries() {
   entries = List.filled(1 << 26, Entry<u8> { node: 0 })
   if outcome(edge, entries) != too_many { panic("the message should count the entries") }
   if outcome(edge, entries[1..]) != "[0, 1]" { panic("one entry fewer should be ranked") }
+
+  // The message has to be true however the excess is shared out, and whichever ranking gives it.
+  edges = List.filled((1 << 26) + 1, edge[0])
+  for entry_count in [0, 1, 1 << 25, 1 << 26] {
+    (some_edges, some_entries) = (edges[entry_count..], entries[..entry_count])
+    if outcome(some_edges, some_entries) != too_many { panic("with {entry_count} entries") }
+    _ = peckingorder.rank_with_highest(some_edges, some_entries) catch Problem(problem) {
+      if "{problem}" == too_many { continue }
+      panic("with the highest levels, it says: {problem}")
+    }
+
+    panic("with the highest levels, it isn't refused")
+  }
 }
 
 fn main() {
