@@ -28,4 +28,4 @@ None.
 - An edge with a weight of 0 doesn't affect any level. If it fails to climb, it's listed with a penalty of 0, even in a graph without loops.
 - An empty graph has no levels and a score of 1.
 - The score is a float, so beyond a total weight of 2^53 a tiny penalty can round to a score of 1. `total_penalty` is always exact.
-- An entry counts as an edge against the limit of 2^26, so too many of the two together are refused as `too_many_edges`, with that problem's usual message.
+- An entry counts as an edge against the limit of 2^26, so too many of the two together are refused as `too_many_edges`, whose message says "edges and entries together" even if there are no entries.

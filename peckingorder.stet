@@ -52,7 +52,7 @@ Problem is Shown {
   fn text(self) -> Text {
     match self {
       :limit_below_one => "the level limit has to be at least 1"
-      :too_many_edges => "there are more than {max_edges} edges"
+      :too_many_edges => "there are more than {max_edges} edges and entries together"
       :negative_weight(index) => "edge {index} has a negative weight"
       :too_heavy => "the weights add up to more than {max_total_weight}"
     }

@@ -71,7 +71,7 @@ test "of two problems, it's the limit that's reported, or else the earlier edge'
 
 test "each problem has a message" {
   expect "{Problem.limit_below_one}" == "the level limit has to be at least 1"
-  expect "{Problem.too_many_edges}" == "there are more than 67108864 edges"
+  expect "{Problem.too_many_edges}" == "there are more than 67108864 edges and entries together"
   expect "{Problem.negative_weight(1)}" == "edge 1 has a negative weight"
   expect "{Problem.too_heavy}" == "the weights add up to more than 9223372036854775806"
 }
