@@ -79,6 +79,8 @@ pub fn Optimum.highest_levels(self, ranges: [Range], edges: [Edge]) -> List<Int>
   } by {
     other_heights = heights_of(other, ranges)
     ties_agree(ranges, edges, self, other, other_heights)
+
+    // The other levels agree with the flows, and ours are the highest that do.
     prove every node, level in other { level <= raised[node] } by {
       highest.is_no_lower(@links, @solution.flows, caps, heights, other_heights, node)
     }

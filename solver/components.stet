@@ -64,6 +64,8 @@ pub fn of_links(node_count: Size, links: [Link]) -> Components {
   var labels = List.filled(node_count, unlabeled), order = List<u32>(), starts: List<Size> = [0]
   for at, root in reverse roots {
     invariant labels.size == node_count, starts.size + at <= roots.size + 1
+
+    // The components so far are whole groups of `order`.
     invariant starts.first() == 0, are_groups(labels, order, starts), is_counted(labels, order)
     invariant every label in labels { label == unlabeled or label < starts.size - 1 }
     invariant every done in at..roots.size { labels[roots[done]] != unlabeled }
@@ -106,6 +108,8 @@ inline fn spread(
     successors = network.successors(order[done])
     for index, next in successors {
       invariant before.is_prefix_of(order), labels[root] == label, is_counted(labels, order)
+
+      // Only the nodes that were added to `order` have been given a label.
       invariant is_extended(old labels, old order, labels, order, label)
       invariant every earlier in 0..index { labels[successors[earlier]] != unlabeled }
 

@@ -56,7 +56,6 @@ pub fn descend(links: [Link], base: [Int]) -> Solution {
 
   if unit == 1 { return draft }
   while unit >= radix {
-    invariant draft.is_draft(base.size, links)
     decreases unit
 
     run_stage(links, base, unit, edit draft)

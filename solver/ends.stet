@@ -14,8 +14,10 @@ pub fn with_ends_raised(ranges: [Range], edges: [Edge], levels: [Int]) -> List<I
     if ends[node] { min(ranges[node].ceiling, top) } else { levels[node] }
   })
 
-  // Raising an end only shortens the falls that cost anything, and the total was already the least.
+  // Raising an end only shortens the falls that cost anything.
   prove every edge in edges { penalty(edge, raised) <= penalty(edge, levels) }
+
+  // And the total was already the least.
   prove beats(edges, levels, raised)
   raised
 }

@@ -156,6 +156,8 @@ inline fn Lifting.settle(edit self, demands: Demands, component: Size, node: Siz
 
     prove guides_link(demands.links[index], demands.flows[index], demands.labels, demands.guide)
     prove not @is_settled[other]
+
+    // Any levels that agree with the flows have to meet this demand too.
     proof lifting_stays_lowest(demands.links, demands.flows, @levels, index, node, other, rise)
     @levels[other] = needed
     if demands.labels[other] == component { @waiting.push(other, demands.guide[other] - needed) }

@@ -17,7 +17,6 @@ pub fn inner_links(node_count: Size, links: [Link]) -> (Components, List<Link>) 
 
   components = strong.of_links(node_count, links)
   inner = links.filter(link => components.labels[link.from] == components.labels[link.to])
-  prove inner == links.filter(link => is_inner(link, components.labels))
   proof inner_links_cost_less(links, components.labels)
   (components, inner)
 }

@@ -186,8 +186,9 @@ proof fn solution_beats(
   require keeps_bounds(levels, ranges), keeps_bounds(other, ranges)
   claim beats(edges, levels, other)
 
-  // Both cost just their agony, and the solution has the least cost.
   heights = heights_of(other, ranges)
+
+  // Both cost just their agony, and the solution has the least cost.
   cost_is_agony(ranges, edges, links, levels, solution.levels)
   cost_is_agony(ranges, edges, links, other, heights)
   duality.agreeing_is_best(links, solution.flows, solution.levels, heights)
