@@ -19,6 +19,7 @@ None.
 13. It moves only ends, never moves one down, and adds no level above the top one.
 14. It changes no refusal, no highest level, and not the order of the nodes.
 15. If a ranking claims a rule, I can claim it of my own call on whole-number or text nodes, and my program is released.
+16. A program that must not panic can rank whole-number or text nodes, and is released.
 
 ## Other rules
 - The nodes are those that the edges or the entries name. To include one that stands alone, give it an entry with neither bound.

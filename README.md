@@ -147,12 +147,14 @@ These rules are proved of `rank`, `rank_with`, `rank_with_highest` and `score`, 
 - Lining them up never changes the total penalty, the score, the order of the nodes or the highest levels, and it leaves no end free to move.
 - A ranking's score is from 0 to 1. With no penalty, it's 1. With one, it's 0 just when the penalty is at least the total weight, and otherwise it's within 10^-14 of 1 − total penalty / total weight, worked out in floats. So a tiny penalty can still score 1.
 
+To rely on a rule, copy its claim onto your own function that calls the ranking, and your release proves it again. A program that says `must not panic` or `must terminate` can rank too. Both go for Int and Text nodes.
+
 ### Where the proofs stop
 
 - For other kinds of node, the solver is still proved, since it only sees numbers. Turning the nodes into numbers and back isn't. Comparing very deep values of a recursive type can run out of stack.
 - The proofs set no limit on time or memory, and assume that neither runs out.
 - The proofs rely on the claims of Stet's standard library and its graph package, which are proved separately.
-- `stet add` reports 12 unproved guards and 8 loops that may not end, because it counts them without the rankings' claims. Those claims cover all of them.
+- `stet add` reports 16 unproved guards and 8 loops that may not end, because it counts them without the rankings' claims. Those claims cover all of them.
 
 Many indexes and sums are still checked as the program runs, but none of these rules depends on checking an answer.
 
@@ -161,14 +163,18 @@ Many indexes and sums are still checked as the program runs, but none of these r
 - That the solver splits a graph into parts that are as small as they can be, which only affects its speed.
 - That deep graphs of many kinds take no more than 40 times as long as shallow ones, at up to 72,000 edges.
 - That at 40,000 edges, entries with bounds up to 1,000,000 take no more than 20 times as long as a level limit or a shallow graph, whichever is slower.
+- That a grid of a million edges takes no more than three times as long with a limit as a random graph that's as large and as deep, or four times with entries. Seven other kinds of grid take no more than six times as long.
 - That the highest levels no more than double the time on large graphs without loops, where they add the most.
 - That lining up the ends adds no more than a quarter to the time on those graphs.
 - The figure for memory, on 35 rankings of Int nodes, with up to 1.4 million edges, 2 million nodes and 20 million entries.
 - The wording of each `Problem` and `EntryProblem`.
 - That the examples above print what their comments say.
 - That a program whose nodes are records, tuples or trees can use the package.
+- That a program is released if it makes any one of the rankings' claims or all of them, or says `must not panic`.
 
 Tests also compare the answers with slow methods that use no flows, in case a claim says the wrong thing. Those go up to 10 nodes joined in any way and 150 in a narrow band, with weights that add up to the limit. With entries or highest levels, they go up to 6 nodes, with bounds up to 1,000,000. With the ends lined up, they go up to 4.
+
+`stet test --scripts` leaves out the scripts in slow/, which try each kind of grid, each kind of ranking's memory, and each claim alone. Run them from this folder.
 
 ## Speed
 
@@ -179,11 +185,13 @@ The time grows faster than the number of edges, and is longest when loops span m
 | No loops, and no limit | 0.02 s | 0.3 s |
 | Up to about 30 levels | 0.1 to 0.6 s | 1 to 12 s |
 | Hundreds of levels or more, with loops or a limit | 0.1 to 2 s | 1 to 40 s |
+| A grid with a limit, and weights of 1 | 0.9 s | 4 to 12 s |
+| A grid with a limit, and other weights | 1.2 s | 12 to 45 s, the most with weights of nine digits |
 | Thousands of levels, with an edge far back from most nodes | up to 4 s | 1 to 3 minutes |
 
 If you don't need a limit, leave it out. A graph with no limit is solved in separate parts, and one with no loops can then be 100 times as fast as with a limit that it never reaches. An edge with a weight of 0 can still close a loop and join those parts, so leave that out too if you can.
 
-Floors alone cost about as much as no limit does. Once there's a ceiling or a limit, entries cost about as much as a limit, and up to four times that if many of them have large, different bounds. A bare chain is the exception: a limit on one is very quick, and such entries took 13 times as long (40 s for a million edges). Asking for the highest levels adds about half on a graph without loops, and little on others. Lining up the ends added up to 5% on a million edges without loops.
+Floors alone cost about as much as no limit does. Once there's a ceiling or a limit, entries cost about as much as a limit, and up to four times that if many of them have large, different bounds. That goes for grids too. A bare chain is the exception: a limit on one is very quick, and such entries took 13 times as long (40 s for a million edges). Asking for the highest levels adds about half on a graph without loops, and little on others. Lining up the ends added up to 5% on a million edges without loops.
 
 ## Memory
 
