@@ -1,6 +1,5 @@
 import random
-
-fn edge(from: Str, to: Str, weight: Int = 1) -> Edge<Text> { Edge { from, to, weight } }
+import ./test/rankings/helpers { edge, plain_offenders }
 
 test "the lightest edge of a loop is the one that falls" {
   hierarchy = rank([edge("a", "b", 5), edge("b", "c", 4), edge("c", "a", 1)])
@@ -96,16 +95,9 @@ test "the offenders and the total follow from the levels" (
 ) {
   edges = edges_of(sample)
   hierarchy = rank(edges, limit)
-  var offenders = List<Offender>(), total = 0
-  for index, each in edges {
-    (start, end) = (hierarchy.levels[each.from], hierarchy.levels[each.to])
-    if end > start { continue }
-    penalty = each.weight + each.weight * (start - end)
-    offenders.push(Offender { index, fall: start - end, penalty })
-    total += penalty
-  }
-
-  expect hierarchy.offenders == offenders and hierarchy.total_penalty == total
+  offenders = plain_offenders(edges, hierarchy.levels)
+  expect hierarchy.offenders == offenders
+  expect hierarchy.total_penalty == offenders.sum(offender => offender.penalty)
   expect 0.0 <= hierarchy.score() <= 1.0
 }
 

@@ -1,7 +1,8 @@
-// Compares rankings with slow methods that know nothing of flows, and that reach graphs too large
-// for trying every assignment.
+// Compares levels and highest levels with slow searches that know nothing of flows. They reach
+// graphs, weights and bounds that are too large for every_assignment.tests.
 import peckingorder { Edge, Entry, max_bound, max_total_weight, rank, rank_with_highest }
 import random
+import ./helpers { plain_total }
 
 // light:     weights from 0 to 3, which tie often
 // heavy:     the same, scaled up to nearly the limit, so that the ties stay
@@ -32,15 +33,6 @@ fn random_edges(node_count: Int, reach: Int, weights: Weights, seed: u32) -> Lis
   }
 
   edges
-}
-
-fn plain_total(edges: [Edge<Int>], levels: [Int]) -> i128 {
-  var total: i128 = 0
-  for edge in edges {
-    total += i128(edge.weight) * max(levels[edge.from] - levels[edge.to] + 1, 0)
-  }
-
-  total
 }
 
 // Starts with every node on level 0, and keeps raising the set of nodes that saves the most, or the

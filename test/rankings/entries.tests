@@ -2,22 +2,7 @@
 import peckingorder {
   Edge, Entry, EntryProblem, Offender, max_bound, rank, rank_with, rank_with_highest,
 }
-
-fn edge(from: Str, to: Str, weight: Int = 1) -> Edge<Text> { Edge { from, to, weight } }
-
-fn entry(node: Str, floor: Int? = none, ceiling: Int? = none) -> Entry<Text> {
-  Entry { node, floor, ceiling }
-}
-
-fn pin(node: Str, level: Int) -> Entry<Text> { entry(node, level, level) }
-
-fn food_web() -> List<Edge<Text>> {
-  [edge("grass", "vole", 4), edge("vole", "fox", 3), edge("wren", "hawk", 2)]
-}
-
-fn fights() -> List<Edge<Text>> {
-  [edge("Dot", "Peg", 4), edge("Peg", "Ada", 5), edge("Ada", "Dot", 1)]
-}
+import ./helpers { edge, entry, fights, food_web, pin }
 
 test "no entries give the usual answer" {
   limit = each(none, 2, 10)

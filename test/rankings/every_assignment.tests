@@ -1,5 +1,6 @@
-// Compares rankings that have entries with trying every assignment of four nodes.
-import peckingorder { Edge, Entry, EntryProblem, Offender, rank_with, rank_with_highest }
+// Compares levels, highest levels and lined-up ends with trying every assignment of four nodes.
+import peckingorder { Edge, Entry, EntryProblem, rank_with, rank_with_highest }
+import ./helpers { plain_offenders, plain_total }
 
 const node_count = 4
 
@@ -39,10 +40,6 @@ fn open_levels(entries: [Entry<Int>], limit: Int?, node: Int) -> List<Int> {
   List
     .filled_by(limit else level_count, level => Int(level))
     .filter(level => keeps(entries, node, level))
-}
-
-fn plain_total(edges: [Edge<Int>], levels: [Int]) -> Int {
-  edges.sum(edge => edge.weight * max(levels[edge.from] - levels[edge.to] + 1, 0))
 }
 
 fn best_assignments(edges: [Edge<Int>], entries: [Entry<Int>], limit: Int?) -> List<List<Int>> {
@@ -101,18 +98,6 @@ test "its highest level is the highest that it has in any that's no taller" (sam
 fn is_end(edges: [Edge<Int>], node: Int) -> Bool {
   counted = edges.filter(edge => edge.weight != 0 and edge.from != edge.to)
   counted.any(edge => edge.to == node) and not counted.any(edge => edge.from == node)
-}
-
-fn plain_offenders(edges: [Edge<Int>], levels: Map<Int, Int>) -> List<Offender> {
-  var offenders = List<Offender>()
-  for index, edge in edges {
-    fall = levels[edge.from] - levels[edge.to]
-    if fall >= 0 {
-      offenders.push(Offender { index, fall, penalty: edge.weight * (fall + 1) })
-    }
-  }
-
-  offenders
 }
 
 test "lining up puts each end as near the top as it may go, and keeps all else" (sample: Sample) {

@@ -1,15 +1,6 @@
 // Lining up the ends on the top level.
-import peckingorder { Edge, Entry, Offender, rank, rank_with, rank_with_highest }
-
-fn edge(from: Str, to: Str, weight: Int = 1) -> Edge<Text> { Edge { from, to, weight } }
-
-fn entry(node: Str, floor: Int? = none, ceiling: Int? = none) -> Entry<Text> {
-  Entry { node, floor, ceiling }
-}
-
-fn food_web() -> List<Edge<Text>> {
-  [edge("grass", "vole", 4), edge("vole", "fox", 3), edge("wren", "hawk", 2)]
-}
+import peckingorder { Edge, Offender, rank, rank_with, rank_with_highest }
+import ./helpers { edge, entry, fights, food_web }
 
 test "the end of a short chain goes on the top level, whatever the limit" {
   limit = each(none, 10)
@@ -27,11 +18,10 @@ test "a floor can lift the top level, and the ends with it" {
 }
 
 test "a loop has no ends, but an edge out of it leads to one" {
-  fights = [edge("Dot", "Peg", 4), edge("Peg", "Ada", 5), edge("Ada", "Dot", 1)]
-  flock = rank(fights, line_up_ends: true)
+  flock = rank(fights(), line_up_ends: true)
   expect flock.levels.values() == [0, 1, 2] and flock.total_penalty == 3
 
-  larger = rank(fights[..] + [edge("Dot", "Kit", 2)], line_up_ends: true)
+  larger = rank(fights() + [edge("Dot", "Kit", 2)], line_up_ends: true)
   expect larger.levels.values() == [0, 1, 2, 2]
   expect larger.total_penalty == 3 and larger.score() == 0.75
 }
