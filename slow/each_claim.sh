@@ -2,7 +2,7 @@
 # Releases a program for each claim of each ranking, since a release only proves what its own claims
 # need. Run it from the package's folder.
 set -e
-. test/importers/program.sh
+. test/support/new_importer.sh
 
 for node in Int Text; do
   number=1

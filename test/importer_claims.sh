@@ -2,7 +2,7 @@
 # A program that claims one of the package's main rules of its own call is released, and so is one
 # that claims them all. One that claims something false isn't.
 set -e
-. test/importers/program.sh
+. test/support/new_importer.sh
 
 rule() {
   case $1 in

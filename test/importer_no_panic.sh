@@ -1,7 +1,7 @@
 #!/bin/sh
 # A program that says it must not panic can rank.
 set -e
-. test/importers/program.sh
+. test/support/new_importer.sh
 
 release <<'END'
 must not panic

@@ -2,11 +2,10 @@
 # Ranks graphs of 200,000 edges in an optimized build. The answers that can be worked out by hand
 # are compared here.
 set -e
+. test/support/build.sh
 
-work=$(mktemp -d)
-trap 'rm -r "$work"' EXIT
-stet build bench/main.stet -o "$work/bench"
-"$work/bench" 200000 > "$work/report"
+build bench/main.stet
+"$work/program" 200000 > "$work/report"
 cat "$work/report"
 
 # Seven shapes, with three limits each.

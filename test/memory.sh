@@ -1,16 +1,15 @@
 #!/bin/sh
 # Holds the peak memory of a ranking to README.md's figure. Its arguments are pairs of a kind of
-# graph and a kind of bound, from bench/memory.stet.
+# graph and a kind of bound, from test/support/peak_memory.stet.
 set -e
+. test/support/build.sh
 
 if ! test -r /proc/self/status; then
   echo "it reads the peak memory from Linux" > "$SKIP_FILE"
   exit
 fi
 
-work=$(mktemp -d)
-trap 'rm -r "$work"' EXIT
-stet build bench/memory.stet -o "$work/program"
+build test/support/peak_memory.stet
 
 figure() { sed -n "s/.* \([0-9][0-9]*\) $1.*/\1/p" README.md; }
 per_edge=$(figure 'bytes for each edge')

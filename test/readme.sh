@@ -2,7 +2,7 @@
 # Runs each example in README.md. A comment at the end of a line is what that line prints.
 set -e
 
-# In a subfolder, the package has its own name. test/importer.sh tries `stet add`.
+# In a subfolder, the package has its own name. test/importer_any_node.sh tries `stet add`.
 mkdir -p tmp
 work=$(mktemp -d tmp/readme_XXXXXX)
 trap 'rm -r "$work"' EXIT

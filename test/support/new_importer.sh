@@ -17,5 +17,5 @@ release() {
 # Writes a program that makes the rankings' own claims of its calls. Its arguments are the type of
 # node and, to make just one of the claims, that one's number.
 copy_claims() {
-  awk -v node="$1" -v only="$2" -f "$package/test/importers/claims.awk" "$package"/*.stet
+  awk -v node="$1" -v only="$2" -f "$package/test/support/copy_claims.awk" "$package"/*.stet
 }

@@ -3,7 +3,7 @@
 # nodes aren't the Ints or Texts that `rank` is proved for.
 set -e
 
-. test/importers/program.sh
+. test/support/new_importer.sh
 
 release <<'END'
 import local/peckingorder { Edge, Entry }

@@ -3,8 +3,8 @@
 // is the number of edges.
 import peckingorder { Edge, Entry, max_bound }
 import random
-import ./pace
-import ./shapes { Shape }
+import ../support/pace
+import ../../bench/shapes { Shape }
 
 // What share of the nodes have an entry. Its bounds are drawn from the whole range.
 table Known | share: F64 {
