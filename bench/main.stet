@@ -1,13 +1,11 @@
 // Times `rank` on large graphs of several shapes. Its argument is the number of edges, which is a
 // million by default.
 import peckingorder { Edge }
+import ./measure { Timed }
 import ./shapes { Shape }
 
-fn time_rank(shape: Shape, edges: [Edge<Int>], max_levels: Int?) {
-  start = Clock.monotonic()
-  hierarchy = peckingorder.rank(edges, max_levels)
-  elapsed = Clock.monotonic() - start
-
+fn report(shape: Shape, edges: [Edge<Int>], max_levels: Int?) {
+  Timed { value: hierarchy, elapsed } = measure.time(() => peckingorder.rank(edges, max_levels))
   limit = if max_levels is some(count) { "limit {count}" } else { "no limit" }
   level_count = (hierarchy.levels.values().max() else -1) + 1
   outcome = "{level_count} levels, penalty {hierarchy.total_penalty}"
@@ -16,17 +14,12 @@ fn time_rank(shape: Shape, edges: [Edge<Int>], max_levels: Int?) {
 }
 
 fn main() -> u8 {
-  requested = if Env.args().first() is some(argument) { argument.to_int() } else { 1_000_000 }
-  edge_count = Size.of(requested else -1) else {
-    Log.line("the argument is a number of edges")
-    return 2
-  }
-
+  edge_count = measure.requested_edge_count(1_000_000) else return 2
   for shape in Shape.all {
     edges = shapes.draw(shape, edge_count)
-    time_rank(shape, edges, none)
-    time_rank(shape, edges, 5)
-    time_rank(shape, edges, 1000)
+    report(shape, edges, none)
+    report(shape, edges, 5)
+    report(shape, edges, 1000)
   }
 
   0

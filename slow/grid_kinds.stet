@@ -37,7 +37,7 @@ fn draw(kind: Kind) -> List<Edge<Int>> {
 }
 
 fn main() -> u8 {
-  allowed = pace.time_ranking(tiles.layers(side), side) * 6
+  allowed = pace.time_layered_graph(side) * 6
   var slow_count = 0
   for kind in Kind.all {
     edges = draw(kind)

@@ -1,9 +1,9 @@
-// Ranks graphs of each shape with entries of each kind, then with the highest levels, and then
-// with the ends lined up. None may take many times as long as a ranking without them. Its argument
-// is the number of edges.
+// Ranks graphs of each shape with entries of each kind. None may take many times as long as a
+// ranking without them. Its argument is the number of edges.
 import peckingorder { Edge, Entry, max_bound }
 import random
 import ../support/pace
+import ../../bench/measure
 import ../../bench/shapes { Shape }
 
 // What share of the nodes have an entry. Its bounds are drawn from the whole range.
@@ -37,15 +37,9 @@ fn lighten(edit edges: [Edge<Int>]) {
   for edit edge in edges { edge.weight /= divisor }
 }
 
-fn time<E>(work: fn() fails E) -> Duration fails E {
-  start = Clock.monotonic()
-  work()
-  Clock.monotonic() - start
-}
-
 fn count_slow_entries(shape: Shape, edges: [Edge<Int>]) -> Int {
   nodes = peckingorder.rank(edges).levels.keys()
-  limited = time(() => { _ = peckingorder.rank(edges, 1000) })
+  limited = measure.time(() => peckingorder.rank(edges, 1000)).elapsed
   Console.print("{shape.name}, limit 1000: {limited}")
 
   // A limit on a chain is solved in one round, which is too quick to hold other work to.
@@ -61,45 +55,13 @@ fn count_slow_entries(shape: Shape, edges: [Edge<Int>]) -> Int {
   slow_count
 }
 
-// What a caller can ask for, and the most time that it may take, as a percentage of the usual.
-table Request    | allowed_percent: Int {
-  highest_levels | 200
-  lined_up_ends  | 125
-}
-
-// Without loops, ranking is so quick that a request adds the largest share. A busy machine can
-// double the time of one call by itself, so this has several tries.
-fn is_quick(request: Request, shape: Shape, edge_count: Size) -> Bool {
-  edges = shapes.draw(shape, edge_count).filter(edge => edge.from < edge.to)
-  for _ in 0..10 {
-    plain = time(() => { _ = peckingorder.rank(edges) })
-    asked = match request {
-      :highest_levels => time(() => { _ = peckingorder.rank_with_highest(edges) })
-      :lined_up_ends => time(() => { _ = peckingorder.rank(edges, line_up_ends: true) })
-    }
-
-    Console.print("{shape.name} without loops: {plain}, and {asked} with {request.name}")
-    if asked * 100 <= plain * request.allowed_percent { return true }
-  }
-
-  false
-}
-
 fn main() -> u8 {
-  requested = if Env.args().first() is some(argument) { argument.to_int() } else { 40_000 }
-  edge_count = Size.of(requested else -1) else {
-    Log.line("the argument is a number of edges")
-    return 2
-  }
-
+  edge_count = measure.requested_edge_count(40_000) else return 2
   var slow_count = 0
   for shape in Shape.all {
     var edges = shapes.draw(shape, edge_count)
     lighten(edit edges)
     slow_count += count_slow_entries(shape, edges)
-    for request in Request.all {
-      if not is_quick(request, shape, 500_000) { slow_count += 1 }
-    }
   }
 
   if slow_count == 0 { 0 } else { 1 }

@@ -16,7 +16,7 @@ fn summary(hierarchy: Hierarchy<Int>) -> Text {
 }
 
 fn main() -> u8 {
-  usual = pace.time_ranking(tiles.layers(700), 700)
+  usual = pace.time_layered_graph(700)
   edges = tiles.grid(700, 700)
 
   // The times with a limit are about equal, but the gate runs other scripts beside this one.

@@ -2,6 +2,8 @@
 import peckingorder { Edge, Entry, Hierarchy }
 import random
 import tasks
+import ../../bench/measure { time }
+import ./tiles
 
 // How long `rank` takes on a random graph, which only ever has a few levels.
 pub fn time_shallow_graph(edge_count: Size) -> Duration {
@@ -11,13 +13,14 @@ pub fn time_shallow_graph(edge_count: Size) -> Duration {
     edges.push(Edge { from, to, weight: rng.between(1, 1000) })
   }
 
-  time_ranking(edges, none)
+  time(() => peckingorder.rank(edges)).elapsed
 }
 
-pub fn time_ranking(edges: [Edge<Int>], max_levels: Int?) -> Duration {
-  start = Clock.monotonic()
-  _ = peckingorder.rank(edges, max_levels) catch problem { panic("{problem}") }
-  Clock.monotonic() - start
+// How long `rank` takes, with a limit of `side`, on a random graph that's as large and as deep as a
+// square grid.
+pub fn time_layered_graph(side: Int) -> Duration {
+  edges = tiles.layers(side)
+  time(() => peckingorder.rank(edges, side)).elapsed
 }
 
 // Returns none if ranking takes more than this much CPU time.
@@ -28,16 +31,15 @@ pub fn rank_within(
   max_levels: Int?,
   entries: [Entry<Int>] = [],
 ) -> Hierarchy<Int>? {
-  start = Clock.monotonic()
   limits = tasks.Limits { cpu: :total(allowed) }
-  hierarchy = tasks.isolated(
+  ranking = tasks.isolated(
     limits: limits,
-    () => peckingorder.rank_with(edges, entries, max_levels),
+    () => time(() => peckingorder.rank_with(edges, entries, max_levels)),
   ) catch tasks.StopReport(report) {
     Console.print("{name}: stopped, with {allowed} allowed: {report}")
     return none
   }
 
-  Console.print("{name}: {Clock.monotonic() - start}, with {allowed} allowed")
-  hierarchy
+  Console.print("{name}: {ranking.elapsed}, with {allowed} allowed")
+  ranking.value
 }
