@@ -132,7 +132,7 @@ fn main() {
 
 ## What's proved
 
-These rules are proved of `rank`, `rank_with`, `rank_with_highest` and `score`, for every input whose nodes are Ints or Texts. The proofs cover the whole solver. The claims are in peckingorder.stet and proved.stet, and some of their terms are in entry_rules.stet and end_rules.stet.
+These rules are proved of `rank`, `rank_with`, `rank_with_highest` and `score`, for every input whose nodes are Ints or Texts. The proofs cover the whole solver. The claims are in peckingorder.stet and proved.stet, and their terms are in rules/.
 
 - A ranking always finishes, and never panics or overflows.
 - It fails in the cases above, and in no others. It reports the first problem, and a negative weight or a bad entry comes with its index.

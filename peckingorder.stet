@@ -6,7 +6,10 @@
 
 pub module
 
-part end_rules, entry_rules, proofs/ends, proofs/naming
+// The terms that the claims below are written in.
+part rules/answers, rules/assignments, rules/ends, rules/highest, rules/refusals
+
+part proofs/ends, proofs/naming
 
 import ./solver/agony
 
@@ -404,119 +407,4 @@ fn find_offenders(edges: [agony.Edge], levels: [Int]) -> List<Offender> {
   }
 
   offenders
-}
-
-// The claims on `rank` are written in terms of these definitions.
-
-pub spec fn is_rankable<Node: Owned>(edges: [Edge<Node>], max_levels: Int?) -> Bool {
-  (max_levels else 1) >= 1 and edges.size <= max_edges and has_fit_weights(edges)
-}
-
-pub spec fn has_fit_weights<Node: Owned>(edges: [Edge<Node>]) -> Bool {
-  (every edge in edges { edge.weight >= 0 }) and edges.sum(edge => edge.weight) <= max_total_weight
-}
-
-// The limit is looked at first, then the number of edges, and then the weights.
-pub spec fn is_first_problem<Node: Owned>(
-  edges: [Edge<Node>],
-  max_levels: Int?,
-  problem: Problem,
-) -> Bool {
-  if (max_levels else 1) < 1 { return problem is :limit_below_one }
-  if edges.size > max_edges { return problem is :too_many_edges }
-  is_first_bad_weight(edges, problem)
-}
-
-// The problem is with one edge's weight, and there's none with those before it.
-pub spec fn is_first_bad_weight<Node: Owned>(edges: [Edge<Node>], problem: Problem) -> Bool {
-  match problem {
-    :negative_weight(index) =>
-      index < edges.size and edges[index].weight < 0 and has_fit_weights(edges[..index])
-    :too_heavy => any index, edge in edges {
-      has_fit_weights(edges[..index])
-        and edges[..index].sum(earlier => earlier.weight) + edge.weight > max_total_weight
-    }
-    :limit_below_one | :too_many_edges => false
-  }
-}
-
-// Each node that the edges name, once, in the order that they first do. `from` comes before `to`.
-pub spec fn named_nodes<Node: Key + Owned>(edges: [Edge<Node>]) -> [Node] {
-  last = edges.last() else return []
-  with_node(with_node(named_nodes(edges[..edges.size - 1]), last.from), last.to)
-}
-
-spec fn with_node<Node: Key + Owned>(nodes: [Node], node: Node) -> [Node] {
-  if nodes.has(node) { nodes } else { nodes + [node] }
-}
-
-// The Map has just these keys, in this order.
-pub spec fn has_keys<Node: Key + Owned>(levels: Map<Node, Int>, nodes: [Node]) -> Bool {
-  levels.size == nodes.size and every position, node in nodes { levels.key_at(position) == node }
-}
-
-// Both ends of every edge have a level, and every level is within the limit.
-pub spec fn is_assignment<Node: Key + Owned>(
-  edges: [Edge<Node>],
-  levels: Map<Node, Int>,
-  max_levels: Int?,
-) -> Bool {
-  (every edge in edges { levels.has(edge.from) and levels.has(edge.to) })
-    and every _, level in levels {
-      level >= 0 and if max_levels is some(limit) { level < limit } else { true }
-    }
-}
-
-pub spec fn is_nowhere_above<Node: Key + Owned>(
-  levels: Map<Node, Int>,
-  other: Map<Node, Int>,
-) -> Bool {
-  every node, level in levels { level <= (other.get(node) else 0) }
-}
-
-// How many levels an edge falls. It's negative if the edge climbs.
-pub spec fn fall_of<Node: Key + Owned>(edge: Edge<Node>, levels: Map<Node, Int>) -> Int {
-  (levels.get(edge.from) else 0) - (levels.get(edge.to) else 0)
-}
-
-pub spec fn penalty_of<Node: Key + Owned>(edge: Edge<Node>, levels: Map<Node, Int>) -> Int {
-  if fall_of(edge, levels) < 0 { 0 } else { edge.weight * (fall_of(edge, levels) + 1) }
-}
-
-pub spec fn total_penalty_of<Node: Key + Owned>(
-  edges: [Edge<Node>],
-  levels: Map<Node, Int>,
-) -> Int {
-  edges.sum(edge => penalty_of(edge, levels))
-}
-
-// The list has just the edges that fail to climb, once each and in order, with the right numbers.
-pub spec fn lists_offenders<Node: Key + Owned>(
-  edges: [Edge<Node>],
-  levels: Map<Node, Int>,
-  offenders: [Offender],
-) -> Bool {
-  (every offender in offenders {
-    offender.index < edges.size
-      and offender.fall >= 0
-      and offender.fall == fall_of(edges[offender.index], levels)
-      and offender.penalty == penalty_of(edges[offender.index], levels)
-  })
-    and (every at in 1..offenders.size { offenders[at - 1].index < offenders[at].index })
-    and every index, edge in edges {
-      fall_of(edge, levels) < 0 or any offender in offenders { offender.index == index }
-    }
-}
-
-pub spec fn has_loop<Node: Key + Owned>(edges: [Edge<Node>]) -> Bool {
-  any steps: List<Int> { is_loop(edges, steps) }
-}
-
-// The steps are positions in `edges`. Each starts where the one before it ended, and the first
-// starts where the last ended.
-pub spec fn is_loop<Node: Key + Owned>(edges: [Edge<Node>], steps: [Int]) -> Bool {
-  steps.size > 0
-    and (every step in steps { 0 <= step < edges.size })
-    and (every at in 1..steps.size { edges[steps[at - 1]].to == edges[steps[at]].from })
-    and edges[steps[steps.size - 1]].to == edges[steps[0]].from
 }

@@ -17,5 +17,6 @@ release() {
 # Writes a program that makes the rankings' own claims of its calls. Its arguments are the type of
 # node and, to make just one of the claims, that one's number.
 copy_claims() {
-  awk -v node="$1" -v only="$2" -f "$package/test/support/copy_claims.awk" "$package"/*.stet
+  awk -v node="$1" -v only="$2" -f "$package/test/support/copy_claims.awk" \
+    "$package/peckingorder.stet" "$package"/rules/*.stet
 }
