@@ -1,23 +1,44 @@
-// A generic function is proved for the types that it's called with. This file has the rankings and
-// `score` proved for the two commonest kinds of node, and the package's users can't import it.
+// This file has two jobs, and the package's users can't import it.
+//
+// It states the rules that compare one call with another: what asking for the highest levels, or
+// lining up the ends, leaves the same. The rules about a single call are in peckingorder.stet.
+//
+// It also has both kinds of rule proved for Int and Text nodes, since a generic function is only
+// proved for the types that it's called with.
 import ./peckingorder { Edge, Entry, Hierarchy, has_keys, is_ceiling_of, is_end, top_of }
 
-pub fn rank_numbers(edges: [Edge<Int>], max_levels: Int?, line_up_ends: Bool) -> Hierarchy<Int> {
-  peckingorder.rank(edges, max_levels, line_up_ends)
+pub fn prove_for_ints(input: Input<Int>) { call_everything(input) }
+
+pub fn prove_for_texts(input: Input<Text>) { call_everything(input) }
+
+pub data Input<Node: Key + Owned> {
+  edges: List<Edge<Node>>,
+  entries: List<Entry<Node>>,
+  max_levels: Int?,
+  line_up_ends: Bool,
+  hierarchy: Hierarchy<Node>,
 }
 
-pub fn rank_names(edges: [Edge<Text>], max_levels: Int?, line_up_ends: Bool) -> Hierarchy<Text> {
-  peckingorder.rank(edges, max_levels, line_up_ends)
+// Each public function and each rule in this file needs a call here.
+fn call_everything<Node: Key + Copy + Owned>(input: Input<Node>) {
+  Input { edges, entries, max_levels, line_up_ends, hierarchy } = input
+  _ = hierarchy.score()
+  _ = peckingorder.rank(edges, max_levels, line_up_ends)
+  _ = peckingorder.rank_with(edges, entries, max_levels, line_up_ends)
+  _ = peckingorder.rank_with_highest(edges, entries, max_levels, line_up_ends)
+  _ = highest_keeps_answer(edges, entries, max_levels, line_up_ends)
+  _ = lining_up_only_raises_ends(edges, entries, max_levels)
+  _ = lining_up_keeps_highest(edges, entries, max_levels)
 }
 
 // Asking for the highest levels changes nothing else in the answer. This isn't claimed on the
 // function itself, where it would add most of a minute to the release of a program that calls it.
-pub fn highest_numbers(
-  edges: [Edge<Int>],
-  entries: [Entry<Int>],
+fn highest_keeps_answer<Node: Key + Copy + Owned>(
+  edges: [Edge<Node>],
+  entries: [Entry<Node>],
   max_levels: Int?,
   line_up_ends: Bool,
-) -> (Hierarchy<Int>, Map<Int, Int>) {
+) -> (Hierarchy<Node>, Map<Node, Int>) {
   claim if succeeds {
     result.0 == peckingorder.rank_with(edges, entries, max_levels, line_up_ends)
   }
@@ -25,39 +46,9 @@ pub fn highest_numbers(
   peckingorder.rank_with_highest(edges, entries, max_levels, line_up_ends)
 }
 
-pub fn highest_names(
-  edges: [Edge<Text>],
-  entries: [Entry<Text>],
-  max_levels: Int?,
-  line_up_ends: Bool,
-) -> (Hierarchy<Text>, Map<Text, Int>) {
-  claim if succeeds {
-    result.0 == peckingorder.rank_with(edges, entries, max_levels, line_up_ends)
-  }
-
-  peckingorder.rank_with_highest(edges, entries, max_levels, line_up_ends)
-}
-
-pub fn rank_numbers_with(
-  edges: [Edge<Int>],
-  entries: [Entry<Int>],
-  max_levels: Int?,
-  line_up_ends: Bool,
-) -> Hierarchy<Int> {
-  peckingorder.rank_with(edges, entries, max_levels, line_up_ends)
-}
-
-pub fn rank_names_with(
-  edges: [Edge<Text>],
-  entries: [Entry<Text>],
-  max_levels: Int?,
-  line_up_ends: Bool,
-) -> Hierarchy<Text> {
-  peckingorder.rank_with(edges, entries, max_levels, line_up_ends)
-}
-
-// Compares the answers with and without the request to line up the ends.
-fn compare_lining_up<Node: Key + Copy + Owned>(
+// Lining up the ends raises them, and changes no other level, nor the penalty or the score. This
+// returns the answers without and with the request.
+fn lining_up_only_raises_ends<Node: Key + Copy + Owned>(
   edges: [Edge<Node>],
   entries: [Entry<Node>],
   max_levels: Int?,
@@ -82,7 +73,7 @@ fn compare_lining_up<Node: Key + Copy + Owned>(
 
 // Each end is on the top level of `usual`, or on a ceiling of its own below that. No other node has
 // moved, and the order is the same.
-pub spec fn are_lined_up<Node: Key + Copy + Owned>(
+spec fn are_lined_up<Node: Key + Copy + Owned>(
   edges: [Edge<Node>],
   entries: [Entry<Node>],
   usual: Map<Node, Int>,
@@ -112,7 +103,7 @@ spec fn only_raises_ends<Node: Key + Owned>(
 }
 
 // Lining up the ends changes no highest level, and leaves no end free to move.
-fn highest_lined_up<Node: Key + Copy + Owned>(
+fn lining_up_keeps_highest<Node: Key + Copy + Owned>(
   edges: [Edge<Node>],
   entries: [Entry<Node>],
   max_levels: Int?,
@@ -129,17 +120,3 @@ fn highest_lined_up<Node: Key + Copy + Owned>(
 
   peckingorder.rank_with_highest(edges, entries, max_levels, line_up_ends: true)
 }
-
-pub fn line_up_numbers(edges: [Edge<Int>], entries: [Entry<Int>], max_levels: Int?) {
-  _ = compare_lining_up(edges, entries, max_levels)
-  _ = highest_lined_up(edges, entries, max_levels)
-}
-
-pub fn line_up_names(edges: [Edge<Text>], entries: [Entry<Text>], max_levels: Int?) {
-  _ = compare_lining_up(edges, entries, max_levels)
-  _ = highest_lined_up(edges, entries, max_levels)
-}
-
-pub fn score_numbers(hierarchy: Hierarchy<Int>) -> F64 { hierarchy.score() }
-
-pub fn score_names(hierarchy: Hierarchy<Text>) -> F64 { hierarchy.score() }
