@@ -33,7 +33,7 @@ pub fn free_levels(links: [Link], guess: [Int]) -> List<Int>? {
   prove duality.cost(free, []) <= duality.cost(links, [])
   (components, inner) = split.inner_links(guess.size, free)
   var within = Solution { flows: List.filled(inner.size, 0), levels: guess }
-  if not primal_dual.improve(guess.size, inner, edit within, max_rounds: base_rounds) {
+  if not primal_dual.improve(guess.size, inner, edit within, :after_rounds(base_rounds)) {
     return none
   }
 

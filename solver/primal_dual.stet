@@ -30,28 +30,31 @@ pub spec fn Solution.solves(self, node_count: Int, links: [Link]) -> Bool {
     and agrees(links, @flows, @levels)
 }
 
-// Progress is slow if the work that's left would take more than this many rounds at the last one's
-// pace. That's about what it costs to start again from a better draft.
+// When `improve` gives up, and leaves a draft that a later call can go on from.
+pub type Stop =
+  // It never does.
+  | when_solved
+  // A round is two phases.
+  | after_rounds(Size)
+  // The work that's left would take more than `patience` rounds at the last one's pace.
+  | when_slow
+
+// This many rounds is about what it costs to start again from a better draft.
 const patience = 48
 
-// Turns any draft into a solution, or returns false if that takes more than `max_rounds` of two
-// phases each. The nearer the draft is to a solution, the fewer it tends to take.
+// Turns any draft into a solution, or returns false if it stops first. The nearer the draft is to a
+// solution, the fewer rounds that tends to take.
 pub fn improve(
   node_count: Size,
   links: [Link],
   edit draft: Solution,
-  max_rounds: Size? = none,
-  stops_if_slow: Bool = false,
+  stop: Stop = :when_solved,
 ) -> Bool {
   proved require duality.is_solvable(node_count, links), draft.is_draft(node_count, links)
   claim never panics
   claim terminates
   claim draft.is_draft(node_count, links)
-  claim if result {
-    draft.solves(node_count, links)
-  } else {
-    max_rounds is not none or stops_if_slow
-  }
+  claim if result { draft.solves(node_count, links) } else { stop is not :when_solved }
 
   var levels = replace(edit draft.levels, [])
   var flows = agreeing_flows(links, draft.flows, levels)
@@ -65,11 +68,12 @@ pub fn improve(
 
   (start, backward_arcs) = residual.of_links(node_count, links, flows)
   spec start_layout = start.layout
-  var network = start, height = levels.max() else 0, rounds_left = max_rounds
+  var network = start, height = levels.max() else 0
+  var rounds_left: Size? = if stop is :after_rounds(count) { count } else { none }
   while rounds_left != 0 and network.has_excess() {
     invariant network.layout == start_layout, levels.size == node_count
     invariant is_between_phases(network, levels, height),
-      (rounds_left is none) == (max_rounds is none)
+      (rounds_left is none) == (stop is not :after_rounds(_))
     decreases work_left(network, levels)
 
     before = network.total_excess()
@@ -84,7 +88,7 @@ pub fn improve(
     if rounds_left is some(count) { rounds_left = count - 1 }
 
     after = network.total_excess()
-    if stops_if_slow and before - after < after / patience { break }
+    if stop is :when_slow and before - after < after / patience { break }
   }
 
   proof residual.excess_is_inflow(network)

@@ -39,15 +39,15 @@ test "a solution is left as it is, and takes no rounds" (sample: List<SmallLink>
   links = samples.links_of(sample)
   solution = solve(samples.node_count, links)
   var draft = copy solution
-  expect improve(samples.node_count, links, edit draft, max_rounds: 0)
+  expect improve(samples.node_count, links, edit draft, :after_rounds(0))
   expect draft == solution
 }
 
 test "running out of rounds is reported, and the work can go on" {
   links = [Link { from: 0, to: 1, capacity: 5, rise: 1 }]
   var draft = Solution { flows: [0], levels: [0, 0] }
-  expect not improve(2, links, edit draft, max_rounds: 0)
-  expect improve(2, links, edit draft, max_rounds: 1)
+  expect not improve(2, links, edit draft, :after_rounds(0))
+  expect improve(2, links, edit draft, :after_rounds(1))
   expect draft == Solution { flows: [0], levels: [0, 1] }
 }
 
@@ -67,6 +67,6 @@ test "slow progress is reported on request, and the work can go on" {
   var links = List.filled_by(300, at => Link { from: 0, to: 1, capacity: 1, rise: -at })
   links.push(Link { from: 1, to: 0, capacity: 300, rise: 1000 })
   var draft = Solution { flows: List.filled(links.size, 0), levels: [0, 0] }
-  expect not improve(2, links, edit draft, stops_if_slow: true)
+  expect not improve(2, links, edit draft, :when_slow)
   expect improve(2, links, edit draft) and samples.is_solved(links, draft)
 }

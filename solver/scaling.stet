@@ -7,7 +7,7 @@
 import ./digits
 import ./duality { Link, cost }
 import ./lowest
-import ./primal_dual { Solution, improve }
+import ./primal_dual { Solution, Stop, improve }
 
 // A shallow graph is solved within this many rounds, and stages would only slow it down.
 const usual_direct_rounds = 12
@@ -38,7 +38,7 @@ pub fn solve(
     return draft
   }
 
-  if improve(node_count, links, edit draft, max_rounds: direct_rounds) { return draft }
+  if improve(node_count, links, edit draft, :after_rounds(direct_rounds)) { return draft }
 
   var unit = coarsest
   for edit flow in draft.flows { flow /= unit }
@@ -75,8 +75,8 @@ fn first_stage(links: [Link], guess: [Int], edit draft: Solution) {
   claim terminates
   claim draft.solves(guess.size, links), draft.is_draft(guess.size, links)
 
-  stops_if_slow = digits.has_ceiling(guess.size, links)
-  if improve(guess.size, links, edit draft, stops_if_slow: stops_if_slow) { return }
+  stop: Stop = if digits.has_ceiling(guess.size, links) { :when_slow } else { :when_solved }
+  if improve(guess.size, links, edit draft, stop) { return }
   if digits.free_levels(links, guess) is some(base) { draft = digits.descend(links, base) }
   _ = improve(guess.size, links, edit draft)
 }
