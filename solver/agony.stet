@@ -12,7 +12,8 @@ part ends, proofs/agony, proofs/loops
 
 import ./circulation
 import ./components { Components }
-import ./duality { Link, cost }
+import ./drafts { Base }
+import ./duality { Link, cost, unbreakable }
 import ./highest
 import ./lowest
 import ./primal_dual { Solution }
@@ -30,7 +31,6 @@ pub data Range { floor: Int, ceiling: Int } where 0 <= floor <= max_floor and fl
 pub const max_edges = duality.max_size / 16
 
 // The links that enforce the ranges have to outweigh the penalty of every node on its floor.
-const unbreakable = Int.max_value()
 pub const max_total_weight = unbreakable - 1
 
 // The lowest levels that have the least agony, and the circulation that shows they do.
@@ -51,7 +51,7 @@ pub fn solve(ranges: [Range], edges: [Edge]) -> Optimum {
 
   links = links_for(ranges, edges)
   proof model_is_solvable(ranges, edges, links)
-  (solution, components) = circulation.solve(ranges.size + 1, links, flat_heights(ranges))
+  (solution, components) = circulation.solve(ranges.size + 1, links, flat_base(ranges))
   levels = above_floors(ranges, solution.levels)
   proof solution_is_answer(ranges, edges, links, solution, levels)
   proof if has_no_ceiling(ranges) { penalty_needs_a_loop(ranges, edges, links, solution, levels) }
@@ -89,16 +89,20 @@ pub fn Optimum.highest_levels(self, ranges: [Range], edges: [Edge]) -> List<Int>
   raised
 }
 
+// The circulation problem has an extra node after the graph's own. It stays on level 0, and the
+// links that enforce the ranges are tied to it.
+fn ground_of(ranges: [Range]) -> Size { ranges.size }
+
 // Puts every node on the highest floor, and the ground on 0. It's where the solver starts from.
-fn flat_heights(ranges: [Range]) -> List<Int> {
+fn flat_base(ranges: [Range]) -> Base {
   proved require ranges.size <= 2 * max_edges
   claim never panics
-  claim result.size == ranges.size + 1, lowest.are_levels(result)
+  claim result.levels.size == ranges.size + 1, lowest.are_levels(result.levels)
 
   top = find_highest_floor(ranges)
   var heights = ranges.map(range => top - range.floor)
   heights.push(0)
-  heights
+  Base { levels: heights, ground: ground_of(ranges) }
 }
 
 fn above_floors(ranges: [Range], heights: [Int]) -> List<Int> {
@@ -112,7 +116,7 @@ fn above_floors(ranges: [Range], heights: [Int]) -> List<Int> {
 }
 
 // The circulation problem measures each node from its own floor, so flat levels keep every range.
-// An extra node, the ground, stays on 0. It's only linked to the others if a ceiling needs it.
+// The ground is only linked to the others if a ceiling needs it.
 fn links_for(ranges: [Range], edges: [Edge]) -> List<Link> {
   proved require is_rankable(ranges, edges)
   claim never panics
@@ -128,7 +132,7 @@ fn links_for(ranges: [Range], edges: [Edge]) -> List<Link> {
   top = find_highest_floor(ranges) + ranges.size - 1
   if ranges.all(range => range.ceiling >= top) { return links }
 
-  ground = ranges.size
+  ground = ground_of(ranges)
   for node, range in ranges {
     links.push(Link { from: ground, to: node, capacity: unbreakable, rise: 0 })
     if range.ceiling < top {

@@ -32,6 +32,6 @@ test "lifting one node of a ring lifts the whole ring" {
     Link { from: 2, to: 1, capacity: 2, rise: 1 },
   ]
 
-  expect solve(3, links, each([0, 0, 0], [9, 0, 70])).0
+  expect solve(3, links, samples.base_of(each([0, 0, 0], [9, 0, 70]))).0
     == Solution { flows: [0, 1, 1], levels: [0, 5, 4] }
 }

@@ -16,6 +16,10 @@ pub type Rise = Int where -max_size <= it <= max_size
 // should be above `from`.
 pub data Link { from: Size, to: Size, capacity: Int, rise: Rise } where capacity >= 0
 
+// No best levels let a link with this capacity climb less than its rise, since that would cost more
+// than leaving every node on level 0 does.
+pub const unbreakable = max_int
+
 // What the solver takes. `cost(links, [])` is the cost of leaving every node on level 0.
 pub spec fn is_solvable(node_count: Int, links: [Link]) -> Bool {
   node_count <= max_size

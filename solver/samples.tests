@@ -1,5 +1,6 @@
 // Small generated networks, and what the solver's tests ask of a solution.
 
+import ./drafts { Base }
 import ./duality { Link }
 import ./primal_dual { Solution }
 
@@ -9,7 +10,10 @@ pub type Node = Int where 0 <= it < node_count
 pub type Rise = Int where -3 <= it <= 3
 pub data SmallLink { from: Node, to: Node, capacity: u8, rise: Rise }
 
-pub fn flat() -> List<Int> { List.filled(node_count, 0) }
+// The last node is the ground, as in a ranking.
+pub fn base_of(take levels: List<Int>) -> Base { Base { ground: Size(levels.size - 1), levels } }
+
+pub fn flat() -> Base { base_of(List.filled(node_count, 0)) }
 
 pub fn links_of(sample: [SmallLink]) -> List<Link> {
   sample.map(link => Link {

@@ -2,11 +2,11 @@ import ./samples { SmallLink, flat, node_count }
 
 test "the stages end with a solution, whenever they begin" (
   sample: List<SmallLink>,
-  guess: [u8; 7],
+  levels: [u8; 7],
 ) {
   links = samples.links_of(sample)
-  start = each(flat(), guess[..].map(level => Int(level)))
-  expect samples.is_solved(links, solve(node_count, links, start, each(0, 1, usual_direct_rounds)))
+  base = each(flat(), samples.base_of(levels[..].map(level => Int(level))))
+  expect samples.is_solved(links, solve(node_count, links, base, each(0, 1, usual_direct_rounds)))
 }
 
 test "so they do with the largest capacities" (sample: List<SmallLink>) {
@@ -14,7 +14,7 @@ test "so they do with the largest capacities" (sample: List<SmallLink>) {
   flat_cost = links.sum(link => link.capacity * max(link.rise, 0))
   scale = (Int.max_value() - 1) / max(flat_cost, 255)
   for edit link in links {
-    link.capacity = if link.rise < 0 { Int.max_value() } else { link.capacity * scale }
+    link.capacity = if link.rise < 0 { unbreakable } else { link.capacity * scale }
   }
 
   expect samples.is_solved(links, solve(node_count, links, flat(), 0))
