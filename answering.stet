@@ -8,6 +8,7 @@ fn answer_from<Node: Key + Owned>(
   lowest: [Int],
   line_up_ends: Bool,
 ) -> Hierarchy<Node> {
+  // A plain `require`, since a Map's `size` is ordinary code (DEVELOPING.md, "Editing a proof").
   require graph.nodes.size == graph.ranges.size
   proved require agony.is_rankable(graph.ranges, graph.edges)
   proved require agony.is_answer(graph.ranges, graph.edges, lowest)
@@ -20,6 +21,7 @@ fn answer_from<Node: Key + Owned>(
 }
 
 fn hierarchy_of<Node: Key + Owned>(take graph: Graph<Node>, levels: [Int]) -> Hierarchy<Node> {
+  // A plain `require`, since a Map's `size` is ordinary code (DEVELOPING.md, "Editing a proof").
   require graph.nodes.size == graph.ranges.size
   proved require agony.is_rankable(graph.ranges, graph.edges)
   proved require levels.size == graph.ranges.size

@@ -83,6 +83,7 @@ fn apply_entries<Node: Key + Copy + Owned>(
   entries: [Entry<Node>],
   max_levels: Int?,
 ) -> List<agony.Range> fails EntryProblem {
+  // A plain `require`, since a Map's `size` is ordinary code (DEVELOPING.md, "Editing a proof").
   require nodes.size + entries.size <= 2 * max_edges
   proved require (max_levels else 1) >= 1
   claim never panics

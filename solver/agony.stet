@@ -1,8 +1,7 @@
 // Minimizes agony on a graph whose nodes are numbered, by way of its dual, a circulation problem.
 //
-// No `proved require` in this package calls ordinary code, even by way of a spec function, and not
-// even `Int.max_value` or a Map's `size`. An importer's release would have to assume that the code
-// returns, which `must not panic` doesn't allow. test/importer_no_panic.sh checks this.
+// DEVELOPING.md shows the path from edges to levels. Read its "Editing a proof" before you change a
+// clause, since `stet prove` accepts some that stop the release of a program that imports us.
 
 // This covers the whole solver. It's not in peckingorder.stet, where it would stop the release of a
 // program whose nodes are of a recursive type, since comparing those can run out of stack.
@@ -154,6 +153,7 @@ pub fn find_highest_floor(ranges: [Range]) -> Int {
   floor
 }
 
+// A `proved require` can't call `find_highest_floor` (DEVELOPING.md, "Editing a proof").
 pub spec fn highest_floor(ranges: [Range]) -> Int {
   claim every range in ranges { range.floor <= result }
   claim result == 0 or any range in ranges { range.floor == result }
@@ -203,7 +203,8 @@ pub spec fn is_alternative(ranges: [Range], edges: [Edge], levels: [Int], other:
     and every level in other { level <= top_of(levels) }
 }
 
-// This doesn't call `levels.max()`, since an importer's release can't prove claims that do.
+// This is given lists that only a proof holds, whose items needn't fit in an Int. So it can't call
+// `levels.max()`, which is ordinary code (DEVELOPING.md, "Editing a proof").
 pub spec fn top_of(levels: [Int]) -> Int {
   claim result >= 0, every level in levels { level <= result }
   claim result == 0 or any level in levels { level == result }

@@ -14,14 +14,15 @@ pub type Components {
   starts: List<Size>,
 }
   claim are_groups(@labels, @order, @starts)
-  claim @starts.first() == 0, every label in @labels { label < @starts.size - 1 }
+  claim @starts.first() == 0, every label in @labels { label < @spec_count() }
 
 pub inline fn Components.count(self) -> Size { @starts.size - 1 }
 
-pub spec fn Components.are_at_most(self, count: Int) -> Bool { @starts.size - 1 <= count }
+// A `proved require` can't call `count` (DEVELOPING.md, "Editing a proof").
+pub spec fn Components.spec_count(self) -> Int { @starts.size - 1 }
 
 pub inline fn Components.members(self, component: Size) -> [u32] {
-  proved require component < @starts.size - 1
+  proved require component < @spec_count()
   claim never panics
   claim every node in result { node < @labels.size and @labels[node] == component }
   claim every node, label in @labels {
@@ -33,7 +34,7 @@ pub inline fn Components.members(self, component: Size) -> [u32] {
 
 // The same components in the opposite order, which suits the links if they're turned around.
 pub fn Components.reversed(self) -> Components {
-  proved require @are_at_most(max_size)
+  proved require @spec_count() <= max_size
   claim never panics
   claim result.labels.size == @labels.size
   claim every node, label in @labels { result.labels[node] == @count() - 1 - label }

@@ -7,7 +7,7 @@
 // The most nodes or links, and the largest rise. The graph package takes no more than this.
 pub const max_size = 1 << 30
 
-// For clauses, which mustn't call `Int.max_value`: see the top of agony.stet.
+// A `proved require` can't call `Int.max_value` (DEVELOPING.md, "Editing a proof").
 pub const max_int = Int.max_value()
 
 pub type Rise = Int where -max_size <= it <= max_size

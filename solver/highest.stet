@@ -17,7 +17,7 @@ pub fn agreeing_levels(
   caps: [Int],
 ) -> List<Int> {
   proved require lowest.is_guided(links, flows, components.labels, guide),
-    components.are_at_most(max_size)
+    components.spec_count() <= max_size
   proved require caps.size == guide.size,
     every node, cap in caps { 0 <= guide[node] <= cap <= max_cap }
   proved require agrees(links, flows, guide),

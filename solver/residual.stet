@@ -11,6 +11,9 @@ pub data Arc { target: u32, twin: u32, room: Int, capacity: Int, rise: Rise }
 
 pub inline fn Arc.twin_has_room(self) -> Bool { @room < @capacity }
 
+// A `proved require` can't call `twin_has_room` (DEVELOPING.md, "Editing a proof").
+pub spec fn Arc.spec_twin_has_room(self) -> Bool { @room < @capacity }
+
 pub type Residual {
   // The arcs that leave node v are `arcs[starts[v]..starts[v + 1]]`.
   pub readonly starts: List<u32>,
@@ -191,6 +194,7 @@ pub fn Residual.total_excess(self) -> Int {
 }
 
 pub inline fn Residual.arcs_from(self, node: Size) -> [Arc] {
+  // `node_count` is ordinary code, so this can't call it (DEVELOPING.md, "Editing a proof").
   proved require node < @excess.size
   claim never panics
 
@@ -348,7 +352,7 @@ pub spec fn separates(cut: [Bool], excess: [Int]) -> Bool {
 // The twin of the arc at this position has room, and enters the marked nodes.
 pub spec fn Residual.leaks(self, cut: [Bool], position: Int) -> Bool {
   arc = @arcs.get(position) else return false
-  arc.room < arc.capacity
+  arc.spec_twin_has_room()
     and cut.get(@layout.source(position)) == true
     and cut.get(arc.target) == false
 }

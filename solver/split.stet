@@ -11,7 +11,7 @@ pub fn inner_links(node_count: Size, links: [Link]) -> (Components, List<Link>) 
   proved require duality.is_solvable(node_count, links)
   claim never panics
   claim terminates
-  claim is_split(node_count, links, result.0), result.0.are_at_most(node_count)
+  claim is_split(node_count, links, result.0), result.0.spec_count() <= node_count
   claim result.1 == links.filter(link => is_inner(link, result.0.labels))
   claim duality.is_solvable(node_count, result.1)
 

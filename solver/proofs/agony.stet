@@ -74,7 +74,7 @@ pub spec fn Optimum.is_for(self, ranges: [Range], edges: [Edge]) -> Bool {
   is_solved(ranges, edges, @links, @solution)
     and are_heights(@solution.levels, @levels, ranges)
     and lowest.is_guided(@links, @solution.flows, @components.labels, @solution.levels)
-    and @components.are_at_most(duality.max_size)
+    and @components.spec_count() <= duality.max_size
 }
 
 // Levels that keep the bounds cost just their agony.

@@ -19,6 +19,8 @@ spec fn is_between_phases(network: Residual, levels: [Int], height: Int) -> Bool
     and height + cost(network.layout.links, levels) < max_int
 }
 
+// This may call `levels.max()`, since it's only given the code's own lists, and no `proved require`
+// uses it (DEVELOPING.md, "Editing a proof").
 spec fn is_safe_start(links: [Link], flows: [Int], levels: [Int]) -> Bool {
   flows.sum() < max_int and (levels.max() else 0) + cost(links, levels) < max_int
 }
@@ -45,7 +47,7 @@ spec fn is_relaxed(network: Residual, levels: [Int], distances: [Int], position:
   arc = network.arcs.get(position) else return true
   source = network.layout.source(position)
   slack = (levels.get(source) else 0) - (levels.get(arc.target) else 0) + arc.rise
-  arc.room >= arc.capacity
+  not arc.spec_twin_has_room()
     or (distances.get(arc.target) else 0) <= (distances.get(source) else 0) + slack
 }
 

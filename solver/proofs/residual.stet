@@ -107,7 +107,7 @@ pub proof fn excess_is_inflow(network: Residual) {
 // The twin of the arc at this position has no room, or else climbs at least its rise.
 pub spec fn Residual.allows(self, levels: [Int], position: Int) -> Bool {
   arc = @arcs.get(position) else return true
-  arc.room >= arc.capacity
+  not arc.spec_twin_has_room()
     or (levels.get(@layout.source(position)) else 0) - (levels.get(arc.target) else 0) + arc.rise
       >= 0
 }

@@ -54,7 +54,7 @@ spec fn is_searching(network: Residual, labels: [u32], found: [u32]) -> Bool {
 
 spec fn is_followed(network: Residual, labels: [u32], position: Int) -> Bool {
   arc = network.arcs.get(position) else return true
-  arc.room >= arc.capacity or labels.get(arc.target) != cut_off
+  not arc.spec_twin_has_room() or labels.get(arc.target) != cut_off
 }
 
 proof fn labeling_keeps_searching(
