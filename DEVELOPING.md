@@ -58,7 +58,7 @@ A change has to pass `stet prove --thorough`, and then `stet test --thorough --s
 | NAME.tests | The tests of the module beside it. |
 | test/rankings/ | More tests of the public calls, with the slow methods that they're compared with. Those share no code with the solver or with rules/, so that one slip can't change both. |
 | test/ itself | The scripts that `--scripts` runs, for what needs a built program or a release. |
-| test/speed/ | Programs that fail if a ranking is too slow. test/speed.sh runs them. |
-| test/support/ | What the scripts and those programs share. |
+| test/support/ | What the scripts share. |
+| perf_tests/ | The programs that test/speed.sh and test/memory.sh build. Each one in its speed/ fails if a ranking is too slow. |
 | slow/ | Scripts that take minutes, which `--scripts` leaves out. Run them from this folder after a change to the solver or a proof. |
 | bench/ | The benchmark. Build it with `stet build bench/main.stet`, and run tmp/main. |

@@ -2,8 +2,8 @@
 // bound. None may take many times as long as a random graph that's as large and as deep.
 import peckingorder { Edge, Entry }
 import random
-import ../test/support/pace
-import ../test/support/tiles
+import ../perf_tests/pace
+import ../perf_tests/tiles
 
 const side = 700
 

@@ -1,6 +1,6 @@
 #!/bin/sh
 # Holds the peak memory of a ranking to README.md's figure. Its arguments are pairs of a kind of
-# graph and a kind of bound, from test/support/peak_memory.stet.
+# graph and a kind of bound, from perf_tests/peak_memory.stet.
 set -e
 . test/support/build.sh
 
@@ -9,7 +9,7 @@ if ! test -r /proc/self/status; then
   exit
 fi
 
-build test/support/peak_memory.stet
+build perf_tests/peak_memory.stet
 
 figure() { sed -n "s/.* \([0-9][0-9]*\) $1.*/\1/p" README.md; }
 per_edge=$(figure 'bytes for each edge')

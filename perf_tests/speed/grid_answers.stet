@@ -1,8 +1,8 @@
 // Ranks a grid of 700 by 700 tiles with a limit and with entries. Each ranking has to keep pace
 // with a random graph that's as large and as deep, and give the answer that's known.
 import peckingorder { Hierarchy }
-import ../support/pace
-import ../support/tiles
+import ../pace
+import ../tiles
 
 // The total penalty, and a hash of every level and offender.
 fn summary(hierarchy: Hierarchy<Int>) -> Text {

@@ -1,7 +1,7 @@
 // Ranks three deep graphs whose answers are known. Each has to take seconds, and not minutes.
 import peckingorder { Edge }
 import random
-import ../support/pace
+import ../pace
 
 const node_count = 200_000
 

@@ -2,7 +2,7 @@
 // as long as a shallow graph of its size does.
 import peckingorder { Edge }
 import random
-import ../support/pace
+import ../pace
 
 const forward_edges = 36_000
 

@@ -2,7 +2,7 @@
 import peckingorder { Edge, Entry, Hierarchy }
 import random
 import tasks
-import ../../bench/measure { time }
+import ../bench/measure { time }
 import ./tiles
 
 // How long `rank` takes on a random graph, which only ever has a few levels.

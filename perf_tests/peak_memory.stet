@@ -3,7 +3,7 @@
 import io
 import peckingorder { Edge, Entry }
 import random
-import ../../bench/shapes
+import ../bench/shapes
 import ./tiles
 
 // pairs: no two edges share a node, which gives the most nodes for each edge

@@ -2,7 +2,7 @@
 // ranking without them. Its argument is the number of edges.
 import peckingorder { Edge, Entry, max_bound }
 import random
-import ../support/pace
+import ../pace
 import ../../bench/measure
 import ../../bench/shapes { Shape }
 
