@@ -1,12 +1,20 @@
 # Hidden Pecking Order
 
-A Stet package that assigns levels to the nodes of a directed graph, so that edges pointing the wrong way are penalized least, and measures how hierarchical the graph is.
+Hidden Pecking Order is a Stet package that finds the hierarchy in a network whose edges mostly run one way. You can use it to sort services into tiers by their calls, species by what they eat, papers by their citations, or a flock by its fights. It gives each node a level, lists the edges that go against those levels, and scores how hierarchical the whole network is.
 
-Levels count up from 0, and an edge should climb. One that doesn't costs its weight times one more than the levels it falls, a measure known as agony. So an edge that stays on its level costs its weight, and one that falls two levels costs three times that.
+Levels count up from 0, and an edge should climb. One that doesn't costs its weight times one more than the levels it falls, a measure known as agony. So an edge that stays on its level costs its weight, and one that falls two levels costs three times that. The package finds the levels with the least total penalty, and that's [proved](#whats-proved).
 
-## Using it
+## Ranking a network
 
-Add this folder to your project with `stet add FOLDER local/peckingorder`.
+Make a program, and add the package to it. FOLDER is the full path of the folder that holds this file.
+
+```sh
+stet new flock tool empty
+cd flock
+stet add FOLDER local/peckingorder
+```
+
+Put this in src/main.stet, and run it with `stet run`. Each line that prints has its output in a comment.
 
 ```stet
 import local/peckingorder { Edge }
@@ -32,14 +40,14 @@ fn main() {
 }
 ```
 
-A node is any value that can be a Map's key, such as a Text or an Int. A weight is a whole number, 0 or more, and is 1 if you leave it out. Scale fractions up first. demo/main.stet is a longer example.
+A node is any value that can be a Map's key, such as a Text or an Int. A weight is a whole number, 0 or more, and is 1 if you leave it out. Scale fractions up first. `max_levels` limits the number of levels, and there's no limit if you leave it out. demo/main.stet is a longer example, which finds the tiers of some services.
 
 | `rank` returns | |
 |-|-|
-| `levels` | A Map from each node to its level. If several assignments are equally good, each node gets the lowest level that it has in any of them, so the order of the edges doesn't matter. You can ask for the ends to be lined up instead, as shown below. |
-| `offenders` | The edges that fail to climb, in the order given. Each has its `index` in your list, its `fall` and its `penalty`. |
-| `total_penalty`, `total_weight` | The sums of the penalties and of all the weights. |
-| `score()` | 1 − total penalty / total weight. It's 1 if there's no penalty, and 0 if the penalty is at least the total weight, which is what putting every node on one level costs. |
+| `levels` | This Map gives each node's level. If several assignments are equally good, each node gets the lowest level that it has in any of them, so the order of the edges doesn't matter. You can ask for the ends to be lined up instead, as shown below. |
+| `offenders` | These are the edges that fail to climb, in the order given. Each has its `index` in your list, its `fall` and its `penalty`. |
+| `total_penalty`, `total_weight` | These are the sums of the penalties and of all the weights. |
+| `score()` | The score is 1 − total penalty / total weight. It's 1 if there's no penalty, and 0 if the penalty is at least the total weight, which is what putting every node on one level costs. |
 
 `rank` fails with a `Problem` if the limit is below 1, there are more than 2^26 edges (about 67 million), a weight is negative, or the weights add up to more than 2^63 − 2. It reports the first problem that it meets, looking at the limit, then the number of edges, and then each weight in turn.
 
@@ -160,25 +168,15 @@ Many indexes and sums are still checked as the program runs, but none of these r
 
 ## What's only tested
 
-- That the solver splits a graph into parts that are as small as they can be, which only affects its speed.
-- That deep graphs of many kinds take no more than 40 times as long as shallow ones, at up to 72,000 edges.
-- That at 40,000 edges, entries with bounds up to 1,000,000 take no more than 20 times as long as a level limit or a shallow graph, whichever is slower.
-- That a grid of a million edges takes no more than three times as long with a limit as a random graph that's as large and as deep, or four times with entries. Seven other kinds of grid take no more than six times as long.
-- That the highest levels no more than double the time on large graphs without loops, where they add the most.
-- That lining up the ends adds no more than a quarter to the time on those graphs.
-- The figure for memory, on 35 rankings of Int nodes, with up to 1.4 million edges, 2 million nodes and 20 million entries.
-- The wording of each `Problem` and `EntryProblem`.
-- That the examples above print what their comments say.
-- That a program whose nodes are records, tuples or trees can use the package.
-- That a program is released if it makes any one of the rankings' claims or all of them, or says `must not panic`.
-
-Tests also compare the answers with slow methods that use no flows, in case a claim says the wrong thing. Those go up to 10 nodes joined in any way and 150 in a narrow band, with weights that add up to the limit. With entries or highest levels, they go up to 6 nodes, with bounds up to 1,000,000. With the ends lined up, they go up to 4.
-
-`stet test --scripts` leaves out the scripts in slow/, which try each kind of grid, each kind of ranking's memory, and each claim alone. Run them from this folder.
+- **The answers are checked a second way,** in case a claim says the wrong thing. Tests compare them with slow methods that share no code with the solver. Those reach 10 nodes joined in any way and 150 in a narrow band, 6 nodes with entries or highest levels, and 4 with the ends lined up. They include the largest weights and bounds.
+- **Speed is only tested.** Deep graphs, grids and graphs with many entries have to keep pace with random graphs of their size, and asking for the highest levels or lining up the ends mustn't add much. Tests also check that the solver splits a graph into the smallest parts that it can, which only affects its speed.
+- **The figure for memory is only tested,** on Int nodes, with up to 1.4 million edges, 2 million nodes and 20 million entries.
+- **Use from another program is only tested.** Tests release programs that make the rankings' claims, that say `must not panic`, and whose nodes are records, tuples or trees.
+- **The wording is only tested.** That covers the message of each `Problem` and `EntryProblem`, and what the examples above print.
 
 ## Speed
 
-The time grows faster than the number of edges, and is longest when loops span many levels. These were measured on one core, on graphs like those in bench/:
+The time grows faster than the number of edges, and is longest when loops span many levels. These times were measured on one core, on graphs like those that bench/ and perf_tests/ draw.
 
 | Graph | 100,000 edges | 1,000,000 edges |
 |-|-|-|
@@ -191,7 +189,7 @@ The time grows faster than the number of edges, and is longest when loops span m
 
 If you don't need a limit, leave it out. A graph with no limit is solved in separate parts, and one with no loops can then be 100 times as fast as with a limit that it never reaches. An edge with a weight of 0 can still close a loop and join those parts, so leave that out too if you can.
 
-Floors alone cost about as much as no limit does. Once there's a ceiling or a limit, entries cost about as much as a limit, and up to four times that if many of them have large, different bounds. That goes for grids too. A bare chain is the exception: a limit on one is very quick, and such entries took 13 times as long (40 s for a million edges). Asking for the highest levels adds about half on a graph without loops, and little on others. Lining up the ends added up to 5% on a million edges without loops.
+Floors alone cost about as much as no limit does. Once there's a ceiling or a limit, entries cost about as much as a limit, and up to four times that if many of them have large, different bounds. That goes for grids too. A bare chain is the exception: a limit on one is very quick, and such entries took 13 times as long (40 s for a million edges). Asking for the highest levels adds about half on a graph without loops, and little on others. Lining up the ends added up to 5% on a million edges without loops. On such graphs, tests hold the first to twice the usual time, and the second to a quarter more.
 
 ## Memory
 
@@ -200,3 +198,7 @@ Any ranking takes at most 450 bytes for each edge, plus 800 bytes for each node,
 With Int nodes, that includes your own lists and the answer. With other nodes, add the size of your lists, and two copies of each node. The most that was measured is under four fifths of the figure. It's far less with no limit and no ceiling, which are what make nodes costly.
 
 `rank` doesn't check that there's enough memory, and a graph near the limit of 2^26 edges can need tens of gigabytes.
+
+## Changing the package
+
+DEVELOPING.md explains how the solver works, where the rules and tests are, and how to run the checks.
