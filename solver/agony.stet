@@ -79,8 +79,9 @@ pub fn Optimum.highest_levels(self, ranges: [Range], edges: [Edge]) -> List<Int>
     other_heights = heights_of(other, ranges)
     ties_agree(ranges, edges, self, other, other_heights)
 
-    // The other levels agree with the flows, and ours are the highest that do.
+    // The other levels agree with the flows.
     prove every node, level in other { level <= raised[node] } by {
+      // Ours are the highest that do.
       highest.is_no_lower(@links, @solution.flows, caps, heights, other_heights, node)
     }
   }

@@ -64,6 +64,7 @@ pub fn of_links(node_count: Size, links: [Link]) -> Components {
 
   var labels = List.filled(node_count, unlabeled), order = List<u32>(), starts: List<Size> = [0]
   for at, root in reverse roots {
+    // Each root adds at most one component.
     invariant labels.size == node_count, starts.size + at <= roots.size + 1
 
     // The components so far are whole groups of `order`.

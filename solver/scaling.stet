@@ -39,6 +39,7 @@ pub fn solve(
 
   var unit = coarsest
   loop {
+    // Any draft will do, so nothing has to be proved of what a coarse stage finds.
     invariant draft.is_draft(node_count, links)
     decreases unit
 
